@@ -77,7 +77,7 @@ pub fn Road.add_car(edit self, cell: Cell) {
   @cars.push(cell)
 }
 
-pub fn Road.move_car(edit self, car: Car, to: Cell) {
+fn Road.move_car(edit self, car: Car, to: Cell) {
   proved require car < @cars.size and @is_free(to)
   claim @cars.size == (old @cars).size and @ambulance == old @ambulance
   claim every other, cell in @cars {
@@ -87,6 +87,30 @@ pub fn Road.move_car(edit self, car: Car, to: Cell) {
   _ = @occupants.swap_remove(@cars[car])
   @occupants[to] = car
   @cars[car] = to
+}
+
+// Moves the cars all at once. `moves` has a place for each car, which is none if it stays.
+pub fn Road.move_cars(edit self, moves: [Cell?]) {
+  proved require moves.size == @cars.size
+  proved require every move in moves {
+    if move is some(cell) { @is_free(cell) }
+  }
+
+  proved require every a in 0..moves.size {
+    every b in 0..moves.size { a == b or moves[a] is none or moves[a] != moves[b] }
+  }
+
+  claim @cars.size == moves.size and @ambulance == old @ambulance
+  claim every car, cell in @cars { cell == (moves[car] else (old @cars)[car]) }
+
+  for car, move in moves {
+    invariant @cars.size == moves.size and @ambulance == old @ambulance
+    invariant every other, cell in @cars {
+      cell == if other < car { moves[other] else (old @cars)[other] } else { (old @cars)[other] }
+    }
+
+    if move is some(cell) { @move_car(car, cell) }
+  }
 }
 
 // Returns false, and moves nothing, if a car or the curb is in the way.
