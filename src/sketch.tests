@@ -1,6 +1,6 @@
 // Lets tests draw traffic as text. The last line is row 0, and each line has a mark for each lane:
 // A for the ambulance, c for a car, T for a truck, and a dot for a gap.
-import ./road { Cell, Lane, lane_count }
+import ./road { Cell, Direction, Lane, lane_count }
 import ./traffic { Pace, Traffic }
 
 // At this pace, nothing creeps before a test ends.
@@ -49,4 +49,8 @@ pub fn picture(traffic: Traffic, row_count: Size) -> List<Text> {
 
 pub fn wait(edit traffic: Traffic, ticks: Int) {
   for _ in 0..ticks { traffic.tick() }
+}
+
+pub fn ask(edit traffic: Traffic, lane: Lane, row: Int, direction: Direction) {
+  traffic.ask(traffic.road.car_at(Cell { lane, row }) else panic("no car is there"), direction)
 }

@@ -11,15 +11,33 @@ pub type Pace = Int where it >= 1
 
 pub type Body = car | truck
 
-pub data Driver { body: Body }
+// A driver who has made way stays pulled over for a while, and neither creeps nor answers.
+pub data Driver { body: Body, pulled_over_until: Ticks = 0 }
+
+// A driver who's been asked to move has a claim on the next cell in that direction.
+pub data Request { car: Car, direction: Direction, asked_at: Ticks, expires_at: Ticks }
+
+const reaction_time = 2
+pub const patience = 16
+const pulled_over_time = 30
 
 pub type Traffic {
   pub readonly road: Road,
   pub readonly drivers: List<Driver> = [],
+  // The open requests, in the order in which the drivers were asked.
+  pub readonly requests: List<Request> = [],
   pub readonly now: Ticks = 0,
   paces: [Pace; lane_count],
 }
   claim @drivers.size == @road.cars.size
+  claim every request in @requests { request.car < @drivers.size and request.asked_at <= @now }
+  // A driver has one request at most, and nobody is ahead of a driver who was asked earlier.
+  claim every later in 0..@requests.size {
+    every earlier in 0..later {
+      @requests[earlier].car != @requests[later].car
+        and @requests[earlier].asked_at <= @requests[later].asked_at
+    }
+  }
 
 pub fn Traffic.new(ambulance: Cell, paces: [Pace; lane_count]) -> Traffic {
   Traffic { road: Road.new(ambulance), paces }
@@ -37,6 +55,53 @@ pub fn Traffic.move_ambulance(edit self, direction: Direction) -> Bool {
   @road.move_ambulance(direction)
 }
 
+pub fn Traffic.request_of(self, car: Car) -> Request? {
+  @requests.first_where(request => request.car == car)
+}
+
+pub fn Traffic.is_pulled_over(self, car: Car) -> Bool {
+  require car < @drivers.size
+
+  @now < @drivers[car].pulled_over_until
+}
+
+// A truck is too long to edge aside, and the curb leaves no room to, so there a driver tries to
+// pull forward instead.
+fn Traffic.way_out(self, car: Car, direction: Direction) -> Direction {
+  require car < @drivers.size
+
+  is_at_curb = @road.cars[car].toward(direction) is none
+  if is_at_curb or @drivers[car].body is :truck { :ahead } else { direction }
+}
+
+// Asks a driver to move. One who has already been asked keeps that request, and their place.
+pub fn Traffic.ask(edit self, car: Car, direction: Direction) {
+  require car < @drivers.size
+  claim identical(@road, old @road)
+  claim (old @requests).is_prefix_of(@requests)
+
+  if @is_pulled_over(car) or @request_of(car) is not none { return }
+  @requests.push(Request {
+    car,
+    direction: @way_out(car, direction),
+    asked_at: @now,
+    expires_at: @now + patience,
+  })
+}
+
+fn Traffic.has_reacted(self, request: Request) -> Bool { @now - request.asked_at >= reaction_time }
+
+fn Traffic.wanted_cell(self, request: Request) -> Cell? {
+  require request.car < @drivers.size
+
+  @road.cars[request.car].toward(request.direction)
+}
+
+// Returns the car whose driver has the first claim on this cell.
+fn Traffic.first_claim(self, cell: Cell) -> Car? {
+  @requests.first_where(request => @wanted_cell(request) == cell)?.car
+}
+
 // A lane creeps in waves that run back down it, one row in each tick, so that a driver's turn comes
 // just after the car in front has moved. Drivers whom the ambulance has passed hold back.
 fn Traffic.is_turn_to_creep(self, cell: Cell) -> Bool {
@@ -48,7 +113,14 @@ fn Traffic.next_cell(self, car: Car) -> Cell? {
   proved require car < @road.cars.size
 
   cell = @road.cars[car]
-  if @is_turn_to_creep(cell) { @road.gap(cell, :ahead) } else { none }
+  if @request_of(car) is some(request) {
+    gap = try @road.gap(cell, request.direction)
+    return if @has_reacted(request) and @first_claim(gap) == car { gap } else { none }
+  }
+
+  if @is_pulled_over(car) or not @is_turn_to_creep(cell) { return none }
+  gap = try @road.gap(cell, :ahead)
+  if @first_claim(gap) is none { gap } else { none }
 }
 
 // Every driver decides from the same view of the road, so a cell that's vacated in this tick can't
@@ -63,7 +135,32 @@ pub fn Traffic.tick(edit self) {
       or (is_one_step((old @road.cars)[car], cell) and (old @road).is_free(cell))
   }
 
+  // A gap that drivers want goes to the one who was asked first, as soon as they've reacted. Until
+  // then nobody gets it, whether they were asked later or not at all.
+  claim every place, request in old @requests {
+    if (old self).is_first_to_want(place) and (old self).wanted_cell(request) is some(gap) {
+      if (old @road).is_free(gap) {
+        every car, cell in @road.cars {
+          (cell == gap) == (car == request.car and (old self).has_reacted(request))
+        }
+      }
+    }
+  }
+
   moves = List.filled_by(@road.cars.size, car => @next_cell(car))
   @road.move_cars(moves)
   @now += 1
+  for request in @requests {
+    if moves[request.car] is not none {
+      @drivers[request.car].pulled_over_until = @now + pulled_over_time
+    }
+  }
+
+  @requests.retain(request => moves[request.car] is none and @now < request.expires_at)
+}
+
+spec fn Traffic.is_first_to_want(self, place: Size) -> Bool {
+  place < @requests.size and every earlier in 0..place {
+    @wanted_cell(@requests[earlier]) != @wanted_cell(@requests[place])
+  }
 }
