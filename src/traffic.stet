@@ -80,13 +80,14 @@ pub fn Traffic.ask(edit self, car: Car, direction: Direction) {
   claim identical(@road, old @road)
   claim (old @requests).is_prefix_of(@requests)
 
+  @ask_until(car, direction, @now + patience)
+}
+
+fn Traffic.ask_until(edit self, car: Car, direction: Direction, expires_at: Ticks) {
+  require car < @drivers.size
+
   if @is_pulled_over(car) or @request_of(car) is not none { return }
-  @requests.push(Request {
-    car,
-    direction: @way_out(car, direction),
-    asked_at: @now,
-    expires_at: @now + patience,
-  })
+  @requests.push(Request { car, direction: @way_out(car, direction), asked_at: @now, expires_at })
 }
 
 fn Traffic.has_reacted(self, request: Request) -> Bool { @now - request.asked_at >= reaction_time }
@@ -147,6 +148,10 @@ pub fn Traffic.tick(edit self) {
     }
   }
 
+  // A driver who has reacted and is still blocked has asked the neighbor who's in the way, unless
+  // that neighbor is pulled over.
+  claim @has_passed_on(@requests)
+
   moves = List.filled_by(@road.cars.size, car => @next_cell(car))
   @road.move_cars(moves)
   @now += 1
@@ -157,10 +162,42 @@ pub fn Traffic.tick(edit self) {
   }
 
   @requests.retain(request => moves[request.car] is none and @now < request.expires_at)
+  @pass_requests_on()
+}
+
+// A blocked driver asks the neighbor who's in the way. That request expires with their own, which
+// limits how far one call can spread.
+fn Traffic.pass_requests_on(edit self) {
+  claim identical(@road, old @road)
+  claim @has_passed_on(@requests)
+
+  waiting = copy @requests
+  for place, request in waiting {
+    invariant identical(@road, old @road) and @drivers == old @drivers and @now == old @now
+    invariant waiting.is_prefix_of(@requests)
+    invariant every added in waiting.size..@requests.size { @requests[added].asked_at == @now }
+    invariant @has_passed_on(waiting[..place])
+
+    if @has_reacted(request)
+        and @wanted_cell(request) is some(cell)
+        and @road.car_at(cell) is some(neighbor) {
+      @ask_until(neighbor, request.direction, request.expires_at)
+    }
+  }
 }
 
 spec fn Traffic.is_first_to_want(self, place: Size) -> Bool {
   place < @requests.size and every earlier in 0..place {
     @wanted_cell(@requests[earlier]) != @wanted_cell(@requests[place])
+  }
+}
+
+spec fn Traffic.has_passed_on(self, requests: [Request]) -> Bool {
+  every request in requests {
+    every neighbor, cell in @road.cars {
+      if request.car < @drivers.size and @has_reacted(request) and @wanted_cell(request) == cell {
+        @is_pulled_over(neighbor) or @requests.any(other => other.car == neighbor)
+      }
+    }
   }
 }

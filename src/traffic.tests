@@ -79,3 +79,45 @@ test "a driver who has made way neither creeps nor answers for three seconds" {
   wait(edit traffic, 1)
   expect picture(traffic, 3) == ["...c..", "......", "A....."]
 }
+
+test "a blocked driver passes the request along, and the row shuffles over" {
+  var traffic = standing(["cccc.c", "A....."])
+  ask(edit traffic, 0, 1, :right)
+  wait(edit traffic, patience)
+  expect picture(traffic, 2) == [".ccccc", "A....."]
+}
+
+test "a request that reaches the curb turns forward, and can pack the next row" {
+  var traffic = standing([".ccccc", "cc....", "..A..."])
+  ask(edit traffic, 1, 1, :left)
+  wait(edit traffic, patience)
+  expect picture(traffic, 3) == ["cccccc", "c.....", "..A..."]
+}
+
+test "a neighbor who's asked later loses the gap to a driver who heard the siren" {
+  var traffic = standing([".c....", "cc....", "..A..."])
+  ask(edit traffic, 1, 1, :left)
+  ask(edit traffic, 1, 2, :left)
+  wait(edit traffic, 5)
+  expect picture(traffic, 3) == ["c.....", "cc....", "..A..."]
+}
+
+test "a request runs out before it reaches the end of a long queue" {
+  rows = ["......"] + List.filled(12, "c.....") + ["A....."]
+  var traffic = standing(rows)
+  ask(edit traffic, 0, 1, :ahead)
+  wait(edit traffic, 5 * patience)
+  expect picture(traffic, 14).join("/") == rows.join("/") and traffic.requests.is_empty()
+}
+
+test "a neighbor who's pulled over is a wall" {
+  var traffic = standing([".cc...", "A....."])
+  ask(edit traffic, 2, 1, :right)
+  ask(edit traffic, 1, 1, :right)
+  wait(edit traffic, 4)
+  expect picture(traffic, 2) == ["..cc..", "A....."]
+  traffic.add(Cell { lane: 1, row: 1 }, :car)
+  ask(edit traffic, 1, 1, :right)
+  wait(edit traffic, patience)
+  expect picture(traffic, 2) == [".ccc..", "A....."]
+}
