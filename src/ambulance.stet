@@ -1,0 +1,86 @@
+// How the ambulance speeds up and slows down, and what the passenger feels.
+
+// In km/h.
+pub type Speed = Int where 0 <= it <= 60
+
+// The player picks a gear, and the speed follows it.
+pub table Gear | speed: Speed | slower: Gear | faster: Gear {
+  stop         | 0            | :stop        | :crawl
+  crawl        | 20           | :stop        | :cruise
+  cruise       | 40           | :crawl       | :rush
+  rush         | 60           | :cruise      | :rush
+}
+
+// Each tick adds the speed to the progress through a cell, which is this long.
+const cell_length = 160
+const acceleration = 4
+const gentle_braking = 5
+const hard_braking = 10
+
+// To shed more than this is hard braking, so dropping one gear at a time is gentle.
+const one_gear = 20
+
+pub type Bump = hard_braking | swerve | emergency_stop
+
+// What the passenger feels. The size is in points, which count against the ride.
+pub data Jolt { bump: Bump, size: Size }
+
+// Nothing jolts the passenger at a crawl.
+table jolt_size(bump: Bump, gear: Gear) -> Size {
+  _               | :stop or :crawl => 0
+  :hard_braking   | _               => 1
+  :swerve         | :cruise         => 1
+  :swerve         | :rush           => 4
+  :emergency_stop | :cruise         => 6
+  :emergency_stop | :rush           => 15
+}
+
+pub type Ambulance {
+  pub readonly gear: Gear = :crawl,
+  pub readonly speed: Speed = 0,
+  progress: Size = 0,
+}
+
+pub fn Ambulance.new() -> Ambulance { Ambulance {} }
+
+pub fn Ambulance.speed_up(edit self) { @gear = @gear.faster }
+
+pub fn Ambulance.brake(edit self) { @gear = @gear.slower }
+
+// A jolt depends on how fast the ambulance is really going, and not on the gear that was picked.
+fn Ambulance.jolt(self, bump: Bump) -> Jolt? {
+  pace = Gear.all.first_where(gear => @speed <= gear.speed) else panic("no gear is that fast")
+  size = jolt_size(bump, pace)
+  if size > 0 { Jolt { bump, size } } else { none }
+}
+
+pub fn Ambulance.swerve(self) -> Jolt? { @jolt(:swerve) }
+
+// Brings the speed one tick closer to the gear's.
+pub fn Ambulance.follow_gear(edit self) -> Jolt? {
+  if @speed - @gear.speed > one_gear {
+    jolt = @jolt(:hard_braking)
+    @speed -= hard_braking
+    return jolt
+  }
+
+  @speed = @gear.speed.clamp(@speed - gentle_braking, @speed + acceleration)
+  none
+}
+
+// Rolls on for a tick. Returns true if that reaches the next cell.
+pub fn Ambulance.roll(edit self) -> Bool {
+  @progress += @speed
+  if @progress < cell_length { return false }
+  @progress -= cell_length
+  true
+}
+
+// The next cell turned out to be taken. The ambulance stops dead, and will set off at a crawl.
+pub fn Ambulance.stop_short(edit self) -> Jolt? {
+  jolt = @jolt(:emergency_stop)
+  if @speed > Gear.crawl.speed and @gear is not :stop { @gear = :crawl }
+  @speed = 0
+  @progress = cell_length - 1
+  jolt
+}
