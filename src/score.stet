@@ -1,0 +1,34 @@
+// What a finished trip is worth.
+import ./traffic { Ticks }
+
+pub type Percent = Int where 0 <= it <= 100
+
+// A trip that takes this long earns 1,000 points for its time.
+const par_ticks = 600
+
+// Jolts that add up to this halve the score.
+const halving_jolts = 100
+
+// This nears zero without a cliff, so there's a reason to drive well after a bad start.
+pub fn smoothness(jolts: Size) -> Percent { 100 * halving_jolts / (halving_jolts + jolts) }
+
+pub fn time_points(ticks: Ticks) -> Size { 1000 * par_ticks / max(ticks, 1) }
+
+pub fn points(ticks: Ticks, jolts: Size) -> Size { time_points(ticks) * smoothness(jolts) / 100 }
+
+// Arriving sooner, or with a smoother ride, never scores less.
+pub proof fn better_never_scores_less(
+  ticks: Ticks,
+  jolts: Size,
+  more_ticks: Ticks,
+  more_jolts: Size,
+) {
+  require ticks <= more_ticks and jolts <= more_jolts
+
+  claim points(ticks, jolts) >= points(more_ticks, more_jolts)
+}
+
+expect points(600, 0) == 1000
+expect points(1200, 0) == 500
+expect points(600, 100) == 500
+expect points(500, 25) == 960

@@ -1,0 +1,57 @@
+import ./sketch { picture, standing }
+
+fn run_for(edit trip: Trip, ticks: Int) {
+  for _ in 0..ticks { trip.tick() }
+}
+
+fn empty_rows(count: Size) -> List<Str> { List.filled(count, "......") }
+
+test "the ambulance sets off at a crawl, and stops gently behind a car" {
+  var trip = Trip.new(standing(["..c...", "......", "......", "..A..."]))
+  run_for(edit trip, 100)
+  expect picture(trip.traffic, 4) == ["..c...", "..A...", "......", "......"]
+  expect trip.jolts == 0 and trip.ambulance.speed == 0
+}
+
+test "rushing at a car ends in an emergency stop, and moves neither into the other" {
+  var trip = Trip.new(standing(["..c..."] + empty_rows(9) + ["..A..."]))
+  trip.obey(:speed_up)
+  trip.obey(:speed_up)
+  run_for(edit trip, 100)
+  expect picture(trip.traffic, 11)[..2] == ["..c...", "..A..."]
+  expect trip.jolts == 15 and trip.last_felt?.jolt.bump == :emergency_stop
+}
+
+test "steering changes lane only into a gap, and only then jolts" {
+  var trip = Trip.new(standing(List.filled(9, "c.....") + ["cA...."]))
+  trip.obey(:speed_up)
+  run_for(edit trip, 10)
+  trip.obey(:steer(:left))
+  expect trip.traffic.road.ambulance.lane == 1 and trip.jolts == 0
+  trip.obey(:steer(:right))
+  expect trip.traffic.road.ambulance.lane == 2 and trip.jolts == 1
+}
+
+test "the siren needs two seconds between calls" {
+  var trip = Trip.new(standing([".cAc.."]))
+  trip.obey(:brake)
+  trip.obey(:aim(:left))
+  trip.obey(:call)
+  trip.obey(:aim(:right))
+  run_for(edit trip, 19)
+  trip.obey(:call)
+  expect trip.traffic.requests.is_empty() and picture(trip.traffic, 1) == ["c.Ac.."]
+  run_for(edit trip, 1)
+  trip.obey(:call)
+  run_for(edit trip, 3)
+  expect picture(trip.traffic, 1) == ["c.A.c."]
+}
+
+test "nothing changes the score once the ambulance has arrived" {
+  var trip = Trip.new(standing(["..A..."]))
+  trip.obey(:speed_up)
+  run_for(edit trip, 1000)
+  trip.obey(:steer(:left))
+  expect trip.has_arrived() and trip.traffic.road.ambulance.row == hospital_row
+  expect trip.traffic.now == 485 and trip.points() == 1237
+}
