@@ -2,6 +2,7 @@
 import extra/term_ui as ui
 import extra/tui { Key }
 import ./app { App }
+import ./dashboard
 import ./scene
 import ./traffic { tick_length }
 import ./trip { Command }
@@ -31,8 +32,13 @@ pub fn show(edit app: App) {
 
   if is_pressed(:char('q')) { ui.quit() }
   if ui.every("tick", tick_length) { app.tick() }
-  ui.canvas(
-    width: :fixed(scene.width),
-    (edit frame) => scene.draw(edit frame, app.trip, app.road_before),
-  )
+  ui.row(height: :fill, () => {
+    ui.spacer()
+    ui.canvas(
+      width: :fixed(scene.width),
+      (edit frame) => scene.draw(edit frame, app.trip, app.road_before),
+    )
+    dashboard.show(app.trip, app.jam_number)
+    ui.spacer()
+  })
 }

@@ -57,11 +57,41 @@ test "every vehicle in sight is drawn in its cell" {
   var game = Game()
   lines = game.screen().lines().map(line => line.char_list())
   road = game.app.trip.traffic.road
-  expect lines[21][18] == '+'
+  margin = 2
+  expect lines[21][margin + 18] == '+'
   for row in 1..=10 {
     for lane in 0..6 {
-      is_drawn = lines[21 - 2 * row][6 + 6 * lane] != ' '
+      is_drawn = lines[21 - 2 * row][margin + 6 + 6 * lane] != ' '
       expect is_drawn == road.cars.any(cell => cell.lane == lane and cell.row == row)
     }
   }
+}
+
+test "the dashboard shows the time, the distance and the speed" {
+  var game = Game()
+  for text in ["jam 1", "0:00.0", "600 m", " 0 km/h"] { expect game.screen().contains(text) }
+  game.wait(12)
+  for text in ["0:01.2", "595 m", "20 km/h"] { expect game.screen().contains(text) }
+}
+
+test "the dashboard says when the siren is ready, and when it's aimed at the curb" {
+  var game = Game()
+  expect game.screen().contains("ready")
+  game.press("{down} ")
+  game.wait(19)
+  expect game.screen().contains("wait") and not game.screen().contains("ready")
+  game.wait(1)
+  expect game.screen().contains("ready")
+  game.press("{left}{left}a")
+  expect game.screen().contains("curb!")
+}
+
+test "the passenger complains of a jolt for a while, and the ride's mark stays down" {
+  var game = Game()
+  expect game.screen().contains("100%")
+  game.press("{up}{up}")
+  while game.app.trip.jolts == 0 { game.wait(1) }
+  expect game.screen().contains("OUCH!") and game.screen().contains("86%")
+  game.wait(20)
+  expect not game.screen().contains("OUCH!") and game.screen().contains("86%")
 }

@@ -1,0 +1,129 @@
+// The instruments beside the road, and a reminder of the keys.
+import extra/term_ui as ui
+import extra/tui { Run, Style }
+import ./ambulance { Bump, Gear }
+import ./jam { hospital_row }
+import ./road { Direction }
+import ./score
+import ./traffic { Ticks, tick_length }
+import ./trip { Trip, recharge_time }
+
+pub const width = 32
+
+const meters_per_row = 5
+const caption_width = 9
+const bar_width = 14
+
+// How long the passenger complains of a jolt.
+const complaint_time = 20
+
+pub const faint = Style { dim: true }
+pub const strong = Style { bold: true }
+pub const good = Style { color: :green }
+pub const bad = Style { color: :red }
+pub const signal = Style { color: :yellow }
+
+// Writes a time as 1:05.3.
+pub fn clock(ticks: Ticks) -> Text {
+  (seconds, tenths) = (ticks / 10, ticks % 10)
+  "{seconds / 60}:{(seconds % 60).zero_pad(2)}.{tenths}"
+}
+
+expect tick_length == 100ms
+expect clock(0) == "0:00.0"
+expect clock(653) == "1:05.3"
+
+pub fn show(trip: Trip, jam_number: jam.Number) {
+  ui.column(width: :fixed(width), padding: (1, 1), () => {
+    ui.label("MAKE WAY · jam {jam_number}", style: strong)
+    ui.label("")
+    show_progress(trip)
+    ui.label("")
+    show_gears(trip)
+    ui.label("")
+    show_siren(trip)
+    ui.label("")
+    show_ride(trip)
+    ui.spacer()
+    show_keys()
+  })
+}
+
+// Shows a caption, and what it's the caption of.
+pub fn reading(caption: Str, runs: [Run]) {
+  ui.styled_text([Run { text: caption.pad_end(caption_width), style: faint }] + runs, wraps: false)
+}
+
+fn gauge(caption: Str, done: Int, total: Int, style: Style, value: Str) {
+  require 0 <= done <= total and total > 0
+
+  filled = done * bar_width / total
+  reading(caption, [
+    Run { text: "━".repeat(filled), style },
+    Run { text: "┈".repeat(bar_width - filled), style: faint },
+    Run { text: " {value}" },
+  ])
+}
+
+fn choice(text: Str, is_chosen: Bool) -> Run {
+  Run { text: " {text} ", style: Style { bold: is_chosen, reverse: is_chosen, dim: not is_chosen } }
+}
+
+fn show_progress(trip: Trip) {
+  row = trip.traffic.road.ambulance.row
+  reading("Time", [Run { text: clock(trip.traffic.now), style: strong }])
+  gauge(
+    "Hospital",
+    row,
+    hospital_row,
+    Style { color: :cyan },
+    "{(hospital_row - row) * meters_per_row} m",
+  )
+}
+
+fn show_gears(trip: Trip) {
+  reading("Speed", [Run { text: "{trip.ambulance.speed} km/h", style: strong }])
+  ui.styled_text(Gear.all.map(gear => choice(gear.name, gear == trip.ambulance.gear)), wraps: false)
+}
+
+fn show_siren(trip: Trip) {
+  charge = recharge_time - trip.recharge_left()
+  (style, state) = if trip.traffic.road.ambulance.toward(trip.aim) is none {
+    (bad, "curb!")
+  } else if charge == recharge_time {
+    (good, "ready")
+  } else {
+    (signal, "wait")
+  }
+
+  gauge("Siren", charge, recharge_time, style, state)
+  ui.styled_text(Direction.all.map(aim => choice(aim.name, aim == trip.aim)), wraps: false)
+}
+
+table complaint(bump: Bump) -> Str {
+  :hard_braking   => "Oof! Brake a gear at a time."
+  :swerve         => "Whoa! Slow down to steer."
+  :emergency_stop => "OUCH! Brake before a car."
+}
+
+fn show_ride(trip: Trip) {
+  smoothness = score.smoothness(trip.jolts)
+  if trip.last_felt is some(felt) and trip.traffic.now - felt.at < complaint_time {
+    gauge("Ride", smoothness, 100, bad, "{smoothness}%")
+    ui.label(complaint(felt.jolt.bump), style: bad)
+  } else {
+    gauge("Ride", smoothness, 100, good, "{smoothness}%")
+  }
+}
+
+fn show_keys() {
+  for (keys, action) in [
+    ("← →", "steer"),
+    ("↑ ↓", "speed up, brake"),
+    ("A W D", "aim the siren"),
+    ("Space", "sound it"),
+    ("Q", "quit"),
+  ] {
+    reading(keys, [Run { text: action }])
+  }
+}
