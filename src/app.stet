@@ -8,6 +8,8 @@ pub type App {
   pub readonly trip: Trip,
   // The road as it was a tick ago, so that a vehicle can be drawn between two cells.
   pub readonly road_before: Road,
+  // A sitting starts paused, so that the player can read how to play.
+  pub readonly is_paused: Bool = true,
 }
 
 pub fn App.new(jam_number: jam.Number) -> App {
@@ -15,9 +17,18 @@ pub fn App.new(jam_number: jam.Number) -> App {
   App { jam_number, road_before: traffic.road, trip: Trip.new(traffic) }
 }
 
-pub fn App.obey(edit self, command: Command) { @trip.obey(command) }
+pub fn App.pause(edit self) {
+  @is_paused = true
+  @road_before = @trip.traffic.road
+}
+
+pub fn App.resume(edit self) { @is_paused = false }
+
+pub fn App.obey(edit self, command: Command) {
+  if not @is_paused { @trip.obey(command) }
+}
 
 pub fn App.tick(edit self) {
   @road_before = @trip.traffic.road
-  @trip.tick()
+  if not @is_paused { @trip.tick() }
 }

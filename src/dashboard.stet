@@ -122,7 +122,7 @@ fn show_keys() {
     ("↑ ↓", "speed up, brake"),
     ("A W D", "aim the siren"),
     ("Space", "sound it"),
-    ("Q", "quit"),
+    ("P Q", "pause, quit"),
   ] {
     reading(keys, [Run { text: action }])
   }

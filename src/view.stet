@@ -2,10 +2,13 @@
 import extra/term_ui as ui
 import extra/tui { Key }
 import ./app { App }
+import ./briefing
 import ./dashboard
 import ./scene
 import ./traffic { tick_length }
 import ./trip { Command }
+
+const min_columns = scene.width + dashboard.width
 
 const driving_keys: List<(Key, Command)> = [
   (:left, :steer(:left)),
@@ -26,12 +29,25 @@ fn is_pressed(key: Key) -> Bool {
 // This runs again after every key or timer, so change the state only inside a handler, such as
 // `if ui.is_pressed(…)` or `if ui.every(…)`.
 pub fn show(edit app: App) {
-  for (key, command) in driving_keys {
-    if is_pressed(key) { app.obey(command) }
-  }
+  ui.with_size((columns, rows) => {
+    if columns < min_columns or rows < scene.min_height { return ask_for_room(edit app) }
+    show_trip(app)
+    if app.is_paused { show_briefing(edit app) } else { drive(edit app) }
+  })
+}
 
+fn quit_on_q() {
   if is_pressed(:char('q')) { ui.quit() }
-  if ui.every("tick", tick_length) { app.tick() }
+}
+
+// The trip waits, and stays paused once there's room again.
+fn ask_for_room(edit app: App) {
+  app.pause()
+  ui.text("Make the terminal at least {min_columns} by {scene.min_height}, or press Q to quit.")
+  quit_on_q()
+}
+
+fn show_trip(app: App) {
   ui.row(height: :fill, () => {
     ui.spacer()
     ui.canvas(
@@ -41,4 +57,22 @@ pub fn show(edit app: App) {
     dashboard.show(app.trip, app.jam_number)
     ui.spacer()
   })
+}
+
+fn show_briefing(edit app: App) {
+  ui.dialog("briefing", "Make Way Six Lanes", width: :fixed(64), gap: 1, () => {
+    briefing.show()
+    if is_pressed(:enter) or is_pressed(:char('p')) { app.resume() }
+    quit_on_q()
+  })
+}
+
+fn drive(edit app: App) {
+  for (key, command) in driving_keys {
+    if is_pressed(key) { app.obey(command) }
+  }
+
+  if is_pressed(:char('p')) { app.pause() }
+  quit_on_q()
+  if ui.every("tick", tick_length) { app.tick() }
 }

@@ -1,5 +1,6 @@
 // A Session runs the view with no terminal.
 
+const enter = "\r"
 const up = "\x1b[A"
 const down = "\x1b[B"
 const right = "\x1b[C"
@@ -7,9 +8,15 @@ const left = "\x1b[D"
 
 type Game { app: App, session: ui.Session }
 
-fn Game.new() -> Game {
+fn Game.at_briefing() -> Game {
   var game = Game { app: App.new(1), session: ui.Session.new((80, 24)) }
   _ = game.screen()
+  game
+}
+
+fn Game.new() -> Game {
+  var game = Game.at_briefing()
+  game.press(enter)
   game
 }
 
@@ -19,6 +26,12 @@ fn Game.screen(edit self) -> Text {
 
 fn Game.press(edit self, keys: Str) {
   @session.send_keys(keys)
+  _ = @screen()
+}
+
+// The event loop draws as soon as the size changes, and so does this.
+fn Game.resize(edit self, size: (Int, Int)) {
+  @session.resize(size)
   _ = @screen()
 }
 
@@ -94,4 +107,56 @@ test "the passenger complains of a jolt for a while, and the ride's mark stays d
   expect game.screen().contains("OUCH!") and game.screen().contains("86%")
   game.wait(20)
   expect not game.screen().contains("OUCH!") and game.screen().contains("86%")
+}
+
+test "nothing happens until the player has read the briefing" {
+  var game = Game.at_briefing()
+  game.press("{left}{up} ")
+  game.wait(10)
+  expect game.screen().contains("Enter to drive") and game.app.trip == App.new(1).trip
+  game.press(enter)
+  game.wait(10)
+  expect not game.screen().contains("Enter to drive") and game.app.trip.traffic.now == 10
+}
+
+test "P stops the trip, and P or Enter goes on with it" {
+  var game = Game()
+  game.wait(5)
+  trip = copy game.app.trip
+  game.press("p{left} ")
+  game.wait(50)
+  expect game.screen().contains("Enter to drive") and game.app.trip == trip
+  game.press(each("p", enter))
+  game.wait(5)
+  expect game.app.trip.traffic.now == 10
+}
+
+test "a terminal that's too small pauses the trip" {
+  var game = Game()
+  game.resize(each((74, 22), (75, 21)))
+  game.wait(10)
+  expect game.screen().contains("at least 75 by 22")
+  game.resize((75, 22))
+  game.wait(10)
+  expect game.app.trip.traffic.now == 0
+
+  // At the smallest size nothing is cut off.
+  expect game.screen().contains("Enter to drive") and not game.screen().contains("…")
+  game.press(enter)
+  expect game.screen().contains("pause, quit") and not game.screen().contains("…")
+}
+
+type Extent = Int where 0 <= it <= 300
+
+test "Q quits at any size, whether the game is paused or not" (
+  columns: Extent,
+  rows: Extent,
+  is_paused: Bool,
+) {
+  var game = Game()
+  game.resize((columns, rows))
+  game.press(if is_paused { "p" } else { " " })
+  game.wait(2)
+  game.press("q")
+  expect game.session.has_quit()
 }

@@ -1,0 +1,30 @@
+// How to play. It's shown before the first trip, and whenever the game is paused.
+import extra/term_ui as ui
+import extra/tui { Run }
+import ./dashboard { bad, good, signal, strong }
+
+pub fn show() {
+  ui.text(
+    "Six lanes of cars stand between your ambulance and the hospital. "
+      + "Get there soon, and don't shake the passenger."
+  )
+
+  ui.column(() => {
+    dashboard.reading("← →", [Run { text: "Change lanes. It jolts at speed." }])
+    dashboard.reading("↑ ↓", [Run { text: "Speed up, or brake. Slow to a crawl behind a car." }])
+    dashboard.reading("A W D", [Run { text: "Aim the siren left, ahead or right." }])
+    dashboard.reading("Space", [Run { text: "Sound it. It takes two seconds to recharge." }])
+  })
+
+  ui.styled_text([
+    Run { text: "Drivers in the beam edge away, and a blocked one asks a neighbor. Cells in " },
+    Run { text: "· green ·", style: good },
+    Run { text: " would open if you called now, and those in " },
+    Run { text: "x red x", style: bad },
+    Run { text: " wouldn't.\nA driver who has " },
+    Run { text: "• pulled over •", style: signal },
+    Run { text: " won't budge for three seconds, so a hasty call packs a wall." },
+  ])
+
+  ui.label("Enter to drive · Q to quit", style: strong, align: :center)
+}
