@@ -10,12 +10,24 @@ pub type App {
   pub readonly road_before: Road,
   // A sitting starts paused, so that the player can read how to play.
   pub readonly is_paused: Bool = true,
+  // The best score of the earlier trips through this jam.
+  pub readonly score_to_beat: Size? = none,
 }
 
 pub fn App.new(jam_number: jam.Number) -> App {
   traffic = jam.generate(jam_number)
   App { jam_number, road_before: traffic.road, trip: Trip.new(traffic) }
 }
+
+// Starts the same jam again. A trip that was given up has no score.
+pub fn App.retry(edit self) {
+  var score_to_beat = @score_to_beat
+  if @trip.has_arrived() { score_to_beat = max(@trip.points(), score_to_beat else 0) }
+  self = App { ..App.new(@jam_number), is_paused: false, score_to_beat }
+}
+
+// After the last jam comes jam 0.
+pub fn App.next_jam(edit self) { self = App { ..App.new(@jam_number +% 1), is_paused: false } }
 
 pub fn App.pause(edit self) {
   @is_paused = true
@@ -31,4 +43,5 @@ pub fn App.obey(edit self, command: Command) {
 pub fn App.tick(edit self) {
   @road_before = @trip.traffic.road
   if not @is_paused { @trip.tick() }
+  if @trip.has_arrived() { @pause() }
 }

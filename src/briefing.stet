@@ -26,5 +26,5 @@ pub fn show() {
     Run { text: " won't budge for three seconds, so a hasty call packs a wall." },
   ])
 
-  ui.label("Enter to drive · Q to quit", style: strong, align: :center)
+  ui.label("Enter to drive · R to start over · Q to quit", style: strong, align: :center)
 }

@@ -16,6 +16,15 @@ pub fn time_points(ticks: Ticks) -> Size { 1000 * par_ticks / max(ticks, 1) }
 
 pub fn points(ticks: Ticks, jolts: Size) -> Size { time_points(ticks) * smoothness(jolts) / 100 }
 
+pub const max_stars = 4
+
+pub type Stars = Int where 0 <= it <= max_stars
+
+// The points that each star takes.
+const star_points: [Size; max_stars] = [250, 400, 600, 800]
+
+pub fn stars(earned: Size) -> Stars { star_points.count(needed => earned >= needed) }
+
 // Arriving sooner, or with a smoother ride, never scores less.
 pub proof fn better_never_scores_less(
   ticks: Ticks,
@@ -32,3 +41,4 @@ expect points(600, 0) == 1000
 expect points(1200, 0) == 500
 expect points(600, 100) == 500
 expect points(500, 25) == 960
+expect [0, 249, 250, 599, 600, 800, 5000].map(stars) == [0, 0, 1, 2, 3, 4, 4]

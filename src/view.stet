@@ -4,6 +4,7 @@ import extra/tui { Key }
 import ./app { App }
 import ./briefing
 import ./dashboard
+import ./results
 import ./scene
 import ./traffic { tick_length }
 import ./trip { Command }
@@ -32,7 +33,13 @@ pub fn show(edit app: App) {
   ui.with_size((columns, rows) => {
     if columns < min_columns or rows < scene.min_height { return ask_for_room(edit app) }
     show_trip(app)
-    if app.is_paused { show_briefing(edit app) } else { drive(edit app) }
+    if app.trip.has_arrived() {
+      show_results(edit app)
+    } else if app.is_paused {
+      show_briefing(edit app)
+    } else {
+      drive(edit app)
+    }
   })
 }
 
@@ -63,6 +70,17 @@ fn show_briefing(edit app: App) {
   ui.dialog("briefing", "Make Way Six Lanes", width: :fixed(64), gap: 1, () => {
     briefing.show()
     if is_pressed(:enter) or is_pressed(:char('p')) { app.resume() }
+    if is_pressed(:char('r')) { app.retry() }
+    quit_on_q()
+  })
+}
+
+// No driving key closes this, so a player who's still pressing them doesn't miss it.
+fn show_results(edit app: App) {
+  ui.dialog("results", "At the hospital", gap: 1, () => {
+    results.show(app)
+    if is_pressed(:char('r')) { app.retry() }
+    if is_pressed(:char('n')) { app.next_jam() }
     quit_on_q()
   })
 }

@@ -42,6 +42,16 @@ fn Game.wait(edit self, ticks: Int) {
   }
 }
 
+// Lets the ambulance roll to the hospital. The screen is only drawn at the end, to save time.
+fn Game.arrive(edit self, uses_siren: Bool = true) {
+  while not @app.trip.has_arrived() {
+    if uses_siren { @app.obey(:call) }
+    @app.tick()
+  }
+
+  _ = @screen()
+}
+
 test "the arrows steer, speed up and brake" {
   var game = Game()
   game.press("{left}{left}{left}{right}{up}{up}{down}")
@@ -159,4 +169,52 @@ test "Q quits at any size, whether the game is paused or not" (
   game.wait(2)
   game.press("q")
   expect game.session.has_quit()
+}
+
+test "the results show the time, the ride and the score, and driving keys leave them up" {
+  var game = Game()
+  game.arrive(uses_siren: false)
+  game.press("{left}{up}awd p{enter}")
+  game.wait(10)
+  for text in ["6:30.6, for 153 points", "× 100%", "Score    153", "☆ ☆ ☆ ☆"] {
+    expect game.screen().contains(text)
+  }
+}
+
+test "R plays the same jam again, with the best score so far to beat" {
+  var game = Game()
+  game.arrive(uses_siren: false)
+  expect not game.screen().contains("your")
+  game.press("r")
+  expect game.app.trip == App.new(1).trip
+  game.arrive()
+  best = game.app.trip.points()
+  expect game.screen().contains("{best}  beats your 153!")
+  for _ in 0..2 {
+    game.press("r")
+    game.arrive(uses_siren: false)
+    expect game.screen().contains("153  your best is {best}")
+  }
+}
+
+test "a trip that's given up sets no score to beat" {
+  var game = Game()
+  game.wait(5)
+  game.press("pr")
+  expect game.app.trip == App.new(1).trip and game.app.score_to_beat is none
+  game.wait(5)
+  expect game.app.trip.traffic.now == 5
+}
+
+test "N goes on to the next jam, which has no score to beat" {
+  var game = Game()
+  (number, next) = each((u32(1), u32(2)), (u32.max_value(), u32(0)))
+  game.app = App.new(number)
+  game.press("r")
+  game.arrive()
+  game.press("r")
+  game.arrive()
+  game.press("n")
+  expect game.app.trip == App.new(next).trip and game.app.score_to_beat is none
+  expect game.screen().contains("jam {next}\n")
 }

@@ -1,0 +1,47 @@
+// How a trip went. It's shown once the ambulance has arrived.
+import extra/term_ui as ui
+import extra/tui { Run }
+import ./app { App }
+import ./dashboard { faint, good, reading, signal, strong }
+import ./score { Stars, max_stars }
+
+fn verdict(stars: Stars) -> Str {
+  match stars {
+    0 => "The passenger could have walked."
+    1 => "Everyone got there in the end."
+    2 => "A decent run."
+    3 => "The doctors are impressed."
+    else => "The traffic parted like the sea."
+  }
+}
+
+pub fn show(app: App) {
+  (ticks, points) = (app.trip.traffic.now, app.trip.points())
+  stars = score.stars(points)
+  ui.column(() => {
+    ui.label("★ ".repeat(stars) + "☆ ".repeat(max_stars - stars), style: signal, align: :center)
+    ui.label(verdict(stars), align: :center)
+  })
+
+  ui.column(() => {
+    reading("Time", [
+      Run { text: "{dashboard.clock(ticks)}, for {score.time_points(ticks)} points" },
+    ])
+    reading("Ride", [Run { text: "× {score.smoothness(app.trip.jolts)}%" }])
+    reading("Score", [
+      Run { text: "{points}", style: strong },
+      comparison(points, app.score_to_beat),
+    ])
+  })
+
+  ui.label("R to retry · N for the next jam · Q to quit", style: strong, align: :center)
+}
+
+fn comparison(points: Size, score_to_beat: Size?) -> Run {
+  best = score_to_beat else return Run { text: "" }
+  if points > best {
+    Run { text: "  beats your {best}!", style: good }
+  } else {
+    Run { text: "  your best is {best}", style: faint }
+  }
+}
