@@ -36,3 +36,15 @@ test "it says so if there's no terminal" {
   Terminal.attached = false
   expect main() == 1 and Log.lines.any(line => line.contains("can't use the terminal"))
 }
+
+test "--jam picks the jam, up to the largest number" {
+  run_as_written()
+  Env.arguments = ["--jam", "4294967295"]
+  Stdin.after(1s, "q")
+  expect main() == 0 and Stdout.out.contains("4294967295")
+}
+
+test "a jam that doesn't exist is refused" {
+  Env.arguments = ["--jam", each("4294967296", "-1", "one", "")]
+  expect main() == 2 and Log.lines.any(line => line.contains("--jam"))
+}

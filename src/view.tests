@@ -218,3 +218,22 @@ test "N goes on to the next jam, which has no score to beat" {
   expect game.app.trip == App.new(next).trip and game.app.score_to_beat is none
   expect game.screen().contains("jam {next}\n")
 }
+
+const every_key: [Str; 12] = [up, down, left, right, "a", "w", "d", " ", "p", "r", "n", enter]
+
+type KeyIndex = Int where 0 <= it < 12
+type Pause = Int where 0 <= it <= 3
+
+test "whatever is pressed, the ambulance stays in sight while it's being driven" (
+  number: u32,
+  steps: List<(KeyIndex, Pause)>,
+) {
+  set_time_limit(120s)
+  var game = Game { app: App.new(number), session: ui.Session.new((75, 22)) }
+  game.press(enter)
+  for (key, pause) in steps {
+    game.press(every_key[key])
+    game.wait(pause)
+    expect game.app.is_paused or game.screen().contains("█+█")
+  }
+}
