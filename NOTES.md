@@ -17,3 +17,23 @@ SPEC.md is a short brief, so these are decisions that the owner may want to chan
 5. A blocked driver passes the request to the neighbor who is in the way.
 6. Arriving sooner, or with a smoother ride, never scores less.
 7. The hospital can always be reached, however badly the siren was used.
+
+## Other rules
+- The hospital is 120 cells away, shown as 600 m, and reaching its row in any lane ends the trip.
+- Every row of a jam starts with one to three gaps, and there are fewer toward the hospital.
+- Each lane creeps forward a cell every 3 to 6 seconds. Drivers behind the ambulance hold back.
+- The siren reaches eight rows ahead in the next lane, or four in the ambulance's own. Aimed over
+  the curb it reaches nobody, and still has to recharge.
+- Called from behind, a driver takes a free side, the outer one if both are free, or else pulls
+  forward. A truck, or a car that's asked toward the curb, always pulls forward.
+- A driver takes 0.2 s to react, and keeps a request and its place in the queue if asked again.
+- A call's requests, with all those that were passed on from it, lapse after 1.6 s.
+- A driver who's pulled over ignores the siren and the neighbors, and so passes nothing on.
+- The beam's forecast looks 1.6 s ahead, and assumes that the ambulance stays where it is.
+- The ambulance never hits anything. Steering into a car or the curb does nothing, and running up on
+  a car stops it dead, after which it sets off at a crawl.
+- A swerve costs 1 jolt at a cruise and 4 at a rush, and a dead stop 6 and 15. Braking costs 1 in each
+  tenth of a second that the speed is more than a gear too high. Smoothness is 100 / (100 + jolts).
+- The four stars take 250, 400, 600 and 800 points.
+- The best score is kept only while you retry one jam. Nothing is saved.
+- A terminal that's too small pauses the trip.
