@@ -104,7 +104,6 @@ pub fn Road.move_cars(edit self, moves: [Cell?]) {
   claim every car, cell in @cars { cell == (moves[car] else (old @cars)[car]) }
 
   for car, move in moves {
-    invariant @cars.size == moves.size and @ambulance == old @ambulance
     invariant every other, cell in @cars {
       cell == if other < car { moves[other] else (old @cars)[other] } else { (old @cars)[other] }
     }

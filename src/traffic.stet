@@ -173,8 +173,6 @@ fn Traffic.pass_requests_on(edit self) {
 
   waiting = copy @requests
   for place, request in waiting {
-    invariant identical(@road, old @road) and @drivers == old @drivers and @now == old @now
-    invariant waiting.is_prefix_of(@requests)
     invariant every added in waiting.size..@requests.size { @requests[added].asked_at == @now }
     invariant @has_passed_on(waiting[..place])
 
