@@ -16,6 +16,7 @@ pub data Cell { lane: Lane, row: Int }
 // Returns the next cell in that direction, or none at the curb.
 pub fn Cell.toward(self, direction: Direction) -> Cell? {
   claim if result is some(next) { is_one_step(self, next) }
+  claim every next: Cell { (result == next) == leads_to(self, direction, next) }
 
   match direction {
     :left => Cell { lane: try Lane.of(@lane - 1), row: @row }
@@ -28,6 +29,14 @@ pub fn Cell.toward(self, direction: Direction) -> Cell? {
 pub spec fn is_one_step(from: Cell, to: Cell) -> Bool {
   (to.row == from.row and (to.lane == from.lane - 1 or to.lane == from.lane + 1))
     or (to.lane == from.lane and to.row == from.row + 1)
+}
+
+pub spec fn leads_to(from: Cell, direction: Direction, to: Cell) -> Bool {
+  match direction {
+    :left => to.row == from.row and to.lane == from.lane - 1
+    :ahead => to.row == from.row + 1 and to.lane == from.lane
+    :right => to.row == from.row and to.lane == from.lane + 1
+  }
 }
 
 pub type Road {

@@ -1,5 +1,5 @@
 // The drivers in the jam, and what each of them does in a tick.
-import ./road { Car, Cell, Direction, Lane, Road, is_one_step, lane_count }
+import ./road { Car, Cell, Direction, Lane, Road, is_one_step, lane_count, leads_to }
 
 // Everything in the game is timed in ticks of this length.
 pub const tick_length = 100ms
@@ -139,10 +139,10 @@ pub fn Traffic.tick(edit self) {
   // A gap that drivers want goes to the one who was asked first, as soon as they've reacted. Until
   // then nobody gets it, whether they were asked later or not at all.
   claim every place, request in old @requests {
-    if (old self).is_first_to_want(place) and (old self).wanted_cell(request) is some(gap) {
-      if (old @road).is_free(gap) {
+    every gap: Cell {
+      if (old self).is_first_to_want(place, gap) and (old @road).is_free(gap) {
         every car, cell in @road.cars {
-          (cell == gap) == (car == request.car and (old self).has_reacted(request))
+          (cell == gap) == (car == request.car and (old self).is_due(request))
         }
       }
     }
@@ -184,17 +184,31 @@ fn Traffic.pass_requests_on(edit self) {
   }
 }
 
-spec fn Traffic.is_first_to_want(self, place: Size) -> Bool {
-  place < @requests.size and every earlier in 0..place {
-    @wanted_cell(@requests[earlier]) != @wanted_cell(@requests[place])
-  }
+// The rest are the terms in which the claims state the rules. They call none of the code above and
+// use none of its constants, so that a slip there can't change the rule along with the code.
+
+spec fn Traffic.wants(self, request: Request, cell: Cell) -> Bool {
+  request.car < @road.cars.size and leads_to(@road.cars[request.car], request.direction, cell)
+}
+
+// A driver takes 0.2 s to react.
+spec fn Traffic.is_due(self, request: Request) -> Bool { request.asked_at + 2 <= @now }
+
+spec fn Traffic.can_be_asked(self, car: Car) -> Bool {
+  car < @drivers.size and @drivers[car].pulled_over_until <= @now
+}
+
+spec fn Traffic.is_first_to_want(self, place: Size, cell: Cell) -> Bool {
+  place < @requests.size
+    and @wants(@requests[place], cell)
+    and every earlier in 0..place { not @wants(@requests[earlier], cell) }
 }
 
 spec fn Traffic.has_passed_on(self, requests: [Request]) -> Bool {
   every request in requests {
     every neighbor, cell in @road.cars {
-      if request.car < @drivers.size and @has_reacted(request) and @wanted_cell(request) == cell {
-        @is_pulled_over(neighbor) or @requests.any(other => other.car == neighbor)
+      if @is_due(request) and @wants(request, cell) and @can_be_asked(neighbor) {
+        @requests.any(other => other.car == neighbor)
       }
     }
   }
