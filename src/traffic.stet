@@ -38,6 +38,10 @@ pub type Traffic {
         and @requests[earlier].asked_at <= @requests[later].asked_at
     }
   }
+  // Nothing but a tick moves a car, or changes or drops a request.
+  claim every method except [tick] {
+    (old @road.cars).is_prefix_of(@road.cars) and (old @requests).is_prefix_of(@requests)
+  }
 
 pub fn Traffic.new(ambulance: Cell, paces: [Pace; lane_count]) -> Traffic {
   Traffic { road: Road.new(ambulance), paces }
@@ -148,6 +152,17 @@ pub fn Traffic.tick(edit self) {
     }
   }
 
+  // A driver who's been asked moves only as they were asked to, and only once they've reacted.
+  claim every request in old @requests {
+    @road.cars[request.car] == (old @road.cars)[request.car]
+      or ((old self).is_due(request) and (old self).wants(request, @road.cars[request.car]))
+  }
+
+  // Until a driver moves or their request lapses, it stays just as it was. Those who still wait
+  // keep their order, ahead of anyone who's asked in this tick.
+  claim @now == old @now + 1
+  claim (old self).still_waiting(@road.cars).is_prefix_of(@requests)
+
   // A driver who has reacted and is still blocked has asked the neighbor who's in the way, unless
   // that neighbor is pulled over.
   claim @has_passed_on(@requests)
@@ -169,6 +184,7 @@ pub fn Traffic.tick(edit self) {
 // limits how far one call can spread.
 fn Traffic.pass_requests_on(edit self) {
   claim identical(@road, old @road)
+  claim (old @requests).is_prefix_of(@requests)
   claim @has_passed_on(@requests)
 
   waiting = copy @requests
@@ -202,6 +218,14 @@ spec fn Traffic.is_first_to_want(self, place: Size, cell: Cell) -> Bool {
   place < @requests.size
     and @wants(@requests[place], cell)
     and every earlier in 0..place { not @wants(@requests[earlier], cell) }
+}
+
+// The requests that are left after a tick in which the cars move to these cells.
+spec fn Traffic.still_waiting(self, cars: [Cell]) -> [Request] {
+  @requests.filter(
+    request => cars.get(request.car) == @road.cars.get(request.car)
+      and @now + 1 < request.expires_at
+  )
 }
 
 spec fn Traffic.has_passed_on(self, requests: [Request]) -> Bool {
