@@ -38,9 +38,17 @@ pub type Traffic {
         and @requests[earlier].asked_at <= @requests[later].asked_at
     }
   }
-  // Nothing but a tick moves a car, or changes or drops a request.
+  // No request lasts more than 1.6 s, and nobody stays pulled over for more than 3 s.
+  claim every request in @requests { @now < request.expires_at <= request.asked_at + 16 }
+  claim every driver in @drivers { driver.pulled_over_until <= @now + 30 }
+  // A driver who's pulled over has no request.
+  claim every request in @requests { @drivers[request.car].pulled_over_until <= @now }
+  // Only a tick moves a car or the clock, pulls a driver over, or changes or drops a request.
   claim every method except [tick] {
-    (old @road.cars).is_prefix_of(@road.cars) and (old @requests).is_prefix_of(@requests)
+    (old @road.cars).is_prefix_of(@road.cars)
+      and @now == old @now
+      and (old @drivers).is_prefix_of(@drivers)
+      and (old @requests).is_prefix_of(@requests)
   }
 
 pub fn Traffic.new(ambulance: Cell, paces: [Pace; lane_count]) -> Traffic {
@@ -89,6 +97,7 @@ pub fn Traffic.ask(edit self, car: Car, direction: Direction) {
 
 fn Traffic.ask_until(edit self, car: Car, direction: Direction, expires_at: Ticks) {
   require car < @drivers.size
+  proved require @now < expires_at <= @now + 16
 
   if @is_pulled_over(car) or @request_of(car) is not none { return }
   @requests.push(Request { car, direction: @way_out(car, direction), asked_at: @now, expires_at })
@@ -163,6 +172,19 @@ pub fn Traffic.tick(edit self) {
   claim @now == old @now + 1
   claim (old self).still_waiting(@road.cars).is_prefix_of(@requests)
 
+  // A driver who makes way is pulled over for 3 s, and nobody else is. Until then they stay put.
+  claim every car, driver in old @drivers {
+    if @road.cars[car] != (old @road.cars)[car] and (old self).has_request(car) {
+      @drivers[car].body == driver.body and @drivers[car].pulled_over_until == @now + 30
+    } else {
+      @drivers[car] == driver
+    }
+  }
+
+  claim every car, cell in old @road.cars {
+    (old self).can_be_asked(car) or @road.cars[car] == cell
+  }
+
   // A driver who has reacted and is still blocked has asked the neighbor who's in the way, unless
   // that neighbor is pulled over.
   claim @has_passed_on(@requests)
@@ -184,7 +206,6 @@ pub fn Traffic.tick(edit self) {
 // limits how far one call can spread.
 fn Traffic.pass_requests_on(edit self) {
   claim identical(@road, old @road)
-  claim (old @requests).is_prefix_of(@requests)
   claim @has_passed_on(@requests)
 
   waiting = copy @requests
@@ -214,6 +235,8 @@ spec fn Traffic.can_be_asked(self, car: Car) -> Bool {
   car < @drivers.size and @drivers[car].pulled_over_until <= @now
 }
 
+spec fn Traffic.has_request(self, car: Car) -> Bool { @requests.any(request => request.car == car) }
+
 spec fn Traffic.is_first_to_want(self, place: Size, cell: Cell) -> Bool {
   place < @requests.size
     and @wants(@requests[place], cell)
@@ -232,7 +255,7 @@ spec fn Traffic.has_passed_on(self, requests: [Request]) -> Bool {
   every request in requests {
     every neighbor, cell in @road.cars {
       if @is_due(request) and @wants(request, cell) and @can_be_asked(neighbor) {
-        @requests.any(other => other.car == neighbor)
+        @has_request(neighbor)
       }
     }
   }
