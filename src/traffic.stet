@@ -91,6 +91,14 @@ pub fn Traffic.ask(edit self, car: Car, direction: Direction) {
   require car < @drivers.size
   claim identical(@road, old @road)
   claim (old @requests).is_prefix_of(@requests)
+  claim if (old self).can_be_asked(car) and not (old self).has_request(car) {
+    @requests.size == (old @requests).size + 1
+      and @requests.last() is some(request)
+      and request.car == car
+      and @is_new(request, direction, @now + 16)
+  } else {
+    @requests == old @requests
+  }
 
   @ask_until(car, direction, @now + patience)
 }
@@ -189,6 +197,10 @@ pub fn Traffic.tick(edit self) {
   // that neighbor is pulled over.
   claim @has_passed_on(@requests)
 
+  // Nobody else is asked in a tick. A neighbor gets the request of the first driver whom they
+  // block, and neighbors join the queue in the order of those drivers.
+  claim @are_passed_on((old self).still_waiting(@road.cars).size)
+
   moves = List.filled_by(@road.cars.size, car => @next_cell(car))
   @road.move_cars(moves)
   @now += 1
@@ -207,11 +219,15 @@ pub fn Traffic.tick(edit self) {
 fn Traffic.pass_requests_on(edit self) {
   claim identical(@road, old @road)
   claim @has_passed_on(@requests)
+  claim @are_passed_on((old @requests).size)
 
   waiting = copy @requests
   for place, request in waiting {
     invariant every added in waiting.size..@requests.size { @requests[added].asked_at == @now }
     invariant @has_passed_on(waiting[..place])
+    invariant waiting.is_prefix_of(@requests)
+    invariant @are_passed_on(waiting.size)
+    invariant every added in waiting.size..@requests.size { @asker(added) < place }
 
     if @has_reacted(request)
         and @wanted_cell(request) is some(cell)
@@ -237,6 +253,17 @@ spec fn Traffic.can_be_asked(self, car: Car) -> Bool {
 
 spec fn Traffic.has_request(self, car: Car) -> Bool { @requests.any(request => request.car == car) }
 
+// Says that this request was just made of a driver who was asked to go that way. A truck, or a car
+// that's asked toward the curb, pulls forward instead.
+spec fn Traffic.is_new(self, request: Request, direction: Direction, expires_at: Int) -> Bool {
+  lane = @road.cars.get(request.car)?.lane
+  is_curb = (direction is :left and lane == 0) or (direction is :right and lane == 5)
+  is_truck = @drivers.get(request.car)?.body == :truck
+  request.direction == (if is_curb or is_truck { :ahead } else { direction })
+    and request.asked_at == @now
+    and request.expires_at == expires_at
+}
+
 spec fn Traffic.is_first_to_want(self, place: Size, cell: Cell) -> Bool {
   place < @requests.size
     and @wants(@requests[place], cell)
@@ -258,5 +285,23 @@ spec fn Traffic.has_passed_on(self, requests: [Request]) -> Bool {
         @has_request(neighbor)
       }
     }
+  }
+}
+
+// The place of the first driver who wants the cell of the one at this place, or -1 if none does.
+spec fn Traffic.asker(self, place: Int) -> Int {
+  request = @requests.get(place) else return -1
+  cell = @road.cars.get(request.car) else return -1
+  @requests.find_where(other => @wants(other, cell)) else -1
+}
+
+// Says that each request from this place on was just passed on by a blocked driver, in their order.
+spec fn Traffic.are_passed_on(self, first: Int) -> Bool {
+  every place in first..@requests.size {
+    @requests.get(place) is some(request)
+      and @requests.get(@asker(place)) is some(blocked)
+      and @is_due(blocked)
+      and @is_new(request, blocked.direction, blocked.expires_at)
+      and every earlier in first..place { @asker(earlier) < @asker(place) }
   }
 }
