@@ -6,9 +6,24 @@ import ./traffic { Traffic, patience }
 pub const side_reach = 8
 const ahead_reach = 4
 
+// The same reach, in the words of NOTES.md, for the claims to use.
+pub spec fn reaches(ambulance: Cell, aim: Direction, cell: Cell) -> Bool {
+  (across, up) = (cell.lane - ambulance.lane, cell.row - ambulance.row)
+  match aim {
+    :left => across == -1 and 0 <= up <= 8
+    :ahead => across == 0 and 1 <= up <= 4
+    :right => across == 1 and 0 <= up <= 8
+  }
+}
+
 // Returns the cells that the siren reaches, nearest first. To a side, that's the next lane, from
 // beside the ambulance. Ahead, it's the ambulance's own lane.
 pub fn beam(road: Road, aim: Direction) -> List<Cell> {
+  claim every cell: Cell { result.has(cell) == reaches(road.ambulance, aim, cell) }
+  claim every later in 0..result.size {
+    every earlier in 0..later { result[earlier].row < result[later].row }
+  }
+
   first = road.ambulance.toward(aim) else return []
   size = if aim is :ahead { ahead_reach } else { side_reach + 1 }
   List.filled_by(size, distance => Cell { ..first, row: first.row + distance })
@@ -26,10 +41,54 @@ fn way_to_edge(road: Road, cell: Cell, aim: Direction) -> Direction {
 pub fn sound(edit traffic: Traffic, aim: Direction) {
   claim identical(traffic.road, old traffic.road)
 
-  for cell in beam(traffic.road, aim) {
+  claim traffic.now == old traffic.now and traffic.drivers == old traffic.drivers
+  claim (old traffic.requests).is_prefix_of(traffic.requests)
+  claim has_asked(traffic, aim, (old traffic.requests).size)
+
+  spec first = traffic.requests.size
+  cells = beam(traffic.road, aim)
+  for at, cell in cells {
+    invariant identical(traffic.road, old traffic.road)
+      and traffic.now == old traffic.now
+      and traffic.drivers == old traffic.drivers
+    invariant (old traffic.requests).is_prefix_of(traffic.requests)
+    invariant every done in 0..at {
+      every car, place in traffic.road.cars {
+        if place == cells[done] and traffic.can_be_asked(car) { traffic.has_request(car) }
+      }
+    }
+
+    invariant are_from_call(traffic, aim, first)
+    invariant every added in first..traffic.requests.size {
+      every left in at..cells.size {
+        traffic.road.cars[traffic.requests[added].car].row < cells[left].row
+      }
+    }
+
     if traffic.road.car_at(cell) is some(car) {
       traffic.ask(car, way_to_edge(traffic.road, cell, aim))
     }
+  }
+}
+
+// Says that each driver in the beam has a request or is pulled over, and that the requests from
+// this place on are those of a call.
+pub spec fn has_asked(traffic: Traffic, aim: Direction, first: Size) -> Bool {
+  are_from_call(traffic, aim, first) and every car, cell in traffic.road.cars {
+    if reaches(traffic.road.ambulance, aim, cell) and traffic.can_be_asked(car) {
+      traffic.has_request(car)
+    }
+  }
+}
+
+// A call asks only drivers in the beam, nearest first. A call to a side sends them that way.
+spec fn are_from_call(traffic: Traffic, aim: Direction, first: Size) -> Bool {
+  (cars, requests) = (traffic.road.cars, traffic.requests)
+  every place in first..requests.size {
+    cell = cars[requests[place].car]
+    reaches(traffic.road.ambulance, aim, cell)
+      and (aim is :ahead or traffic.is_new(requests[place], aim, traffic.now + 16))
+      and every earlier in first..place { cars[requests[earlier].car].row < cell.row }
   }
 }
 

@@ -247,15 +247,17 @@ spec fn Traffic.wants(self, request: Request, cell: Cell) -> Bool {
 // A driver takes 0.2 s to react.
 spec fn Traffic.is_due(self, request: Request) -> Bool { request.asked_at + 2 <= @now }
 
-spec fn Traffic.can_be_asked(self, car: Car) -> Bool {
+pub spec fn Traffic.can_be_asked(self, car: Car) -> Bool {
   car < @drivers.size and @drivers[car].pulled_over_until <= @now
 }
 
-spec fn Traffic.has_request(self, car: Car) -> Bool { @requests.any(request => request.car == car) }
+pub spec fn Traffic.has_request(self, car: Car) -> Bool {
+  @requests.any(request => request.car == car)
+}
 
 // Says that this request was just made of a driver who was asked to go that way. A truck, or a car
 // that's asked toward the curb, pulls forward instead.
-spec fn Traffic.is_new(self, request: Request, direction: Direction, expires_at: Int) -> Bool {
+pub spec fn Traffic.is_new(self, request: Request, direction: Direction, expires_at: Int) -> Bool {
   lane = @road.cars.get(request.car)?.lane
   is_curb = (direction is :left and lane == 0) or (direction is :right and lane == 5)
   is_truck = @drivers.get(request.car)?.body == :truck
