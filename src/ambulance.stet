@@ -54,10 +54,16 @@ fn Ambulance.jolt(self, bump: Bump) -> Jolt? {
   if size > 0 { Jolt { bump, size } } else { none }
 }
 
-pub fn Ambulance.swerve(self) -> Jolt? { @jolt(:swerve) }
+pub fn Ambulance.swerve(self) -> Jolt? {
+  claim (result?.size else 0) == swerve_cost(@speed)
+
+  @jolt(:swerve)
+}
 
 // Brings the speed one tick closer to the gear's.
 pub fn Ambulance.follow_gear(edit self) -> Jolt? {
+  claim (result?.size else 0) == (old self).braking_cost() and @speed == (old self).next_speed()
+
   if @speed - @gear.speed > one_gear {
     jolt = @jolt(:hard_braking)
     @speed -= hard_braking
@@ -78,9 +84,33 @@ pub fn Ambulance.roll(edit self) -> Bool {
 
 // The next cell turned out to be taken. The ambulance stops dead, and will set off at a crawl.
 pub fn Ambulance.stop_short(edit self) -> Jolt? {
+  claim (result?.size else 0) == dead_stop_cost(old @speed) and @speed == 0
+
   jolt = @jolt(:emergency_stop)
   if @speed > Gear.crawl.speed and @gear is not :stop { @gear = :crawl }
   @speed = 0
   @progress = cell_length - 1
   jolt
 }
+
+// The rest are terms for claims. The costs are those in NOTES.md, and don't come from `jolt_size`.
+
+pub spec fn swerve_cost(speed: Int) -> Int {
+  if speed > 40 { 4 } else if speed > 20 { 1 } else { 0 }
+}
+
+pub spec fn dead_stop_cost(speed: Int) -> Int {
+  if speed > 40 { 15 } else if speed > 20 { 6 } else { 0 }
+}
+
+pub spec fn Ambulance.braking_cost(self) -> Int {
+  if @speed > @gear.speed + 20 { 1 } else { 0 }
+}
+
+// The speed in the next tick, unless a car is in the way.
+pub spec fn Ambulance.next_speed(self) -> Int {
+  if @braking_cost() > 0 { return @speed - hard_braking }
+  min(max(@gear.speed, @speed - gentle_braking), @speed + acceleration)
+}
+
+pub spec fn Ambulance.reaches_next_cell(self) -> Bool { @progress + @next_speed() >= cell_length }

@@ -1,7 +1,7 @@
 // One run to the hospital: the player's commands, and what each tick does.
-import ./ambulance { Ambulance, Jolt }
+import ./ambulance { Ambulance, Jolt, dead_stop_cost, swerve_cost }
 import ./jam { hospital_row }
-import ./road { Direction }
+import ./road { Direction, leads_to }
 import ./score
 import ./siren
 import ./traffic { Ticks, Traffic }
@@ -22,12 +22,43 @@ pub type Trip {
   pub readonly last_felt: Felt? = none,
   pub readonly jolts: Size = 0,
 }
+  // No jolt is forgotten and no time is given back, and after arrival there's no more of either.
+  claim every method { @jolts >= old @jolts and @traffic.now >= old @traffic.now }
+  claim every method except [feel] {
+    if (old self).has_arrived() { identical(self, old self) }
+  }
 
-pub fn Trip.new(take traffic: Traffic) -> Trip { Trip { traffic } }
+pub fn Trip.new(take traffic: Traffic) -> Trip {
+  claim result.jolts == 0
 
-pub fn Trip.has_arrived(self) -> Bool { @traffic.road.ambulance.row >= hospital_row }
+  Trip { traffic }
+}
 
-pub fn Trip.points(self) -> Size { score.points(@traffic.now, @jolts) }
+pub fn Trip.has_arrived(self) -> Bool {
+  claim result == (@traffic.road.ambulance.row >= 120)
+
+  @traffic.road.ambulance.row >= hospital_row
+}
+
+pub fn Trip.points(self) -> Size {
+  // A minute earns 1,000 points, which are multiplied by the smoothness as a whole percentage.
+  claim result == (600_000 / max(@traffic.now, 1)) * (10_000 / (100 + @jolts)) / 100
+
+  score.points(@traffic.now, @jolts)
+}
+
+pub proof fn better_trip_never_scores_less(better: Trip, worse: Trip) {
+  require better.traffic.now <= worse.traffic.now and better.jolts <= worse.jolts
+
+  claim better.points() >= worse.points()
+}
+
+// A trip with any jolt scores less than a smooth one that's no slower, if that scores at all.
+pub proof fn a_jolt_always_costs(smooth: Trip, rough: Trip) {
+  require smooth.traffic.now <= rough.traffic.now and smooth.jolts == 0 and rough.jolts > 0
+
+  claim rough.points() < smooth.points() or smooth.points() == 0
+}
 
 // Returns how long it is until the siren can sound again.
 pub fn Trip.recharge_left(self) -> Int {
@@ -44,6 +75,16 @@ fn Trip.feel(edit self, jolt: Jolt?) {
 pub fn Trip.obey(edit self, command: Command) {
   // No key moves or removes a car.
   claim @traffic.road.cars == old @traffic.road.cars
+
+  // No key takes any time, and only a change of lane jolts the passenger.
+  claim @traffic.now == old @traffic.now
+  claim @jolts
+    == old @jolts
+      + if @traffic.road.ambulance == old @traffic.road.ambulance {
+        0
+      } else {
+        swerve_cost(old @ambulance.speed)
+      }
 
   if @has_arrived() { return }
   match command {
@@ -62,8 +103,23 @@ pub fn Trip.obey(edit self, command: Command) {
 pub fn Trip.tick(edit self) {
   claim @traffic.road.cars.size == (old @traffic.road.cars).size
 
+  // Every tick of the trip is counted, and so is every jolt in it.
+  claim if not (old self).has_arrived() {
+    @traffic.now == old @traffic.now + 1 and @jolts == old @jolts + (old self).next_jolts()
+  }
+
   if @has_arrived() { return }
   @feel(@ambulance.follow_gear())
   if @ambulance.roll() and not @traffic.move_ambulance(:ahead) { @feel(@ambulance.stop_short()) }
   @traffic.tick()
+}
+
+spec fn Trip.is_behind_car(self) -> Bool {
+  any cell in @traffic.road.cars { leads_to(@traffic.road.ambulance, :ahead, cell) }
+}
+
+// What the passenger feels in the next tick.
+spec fn Trip.next_jolts(self) -> Int {
+  stops_dead = @ambulance.reaches_next_cell() and @is_behind_car()
+  @ambulance.braking_cost() + if stops_dead { dead_stop_cost(@ambulance.next_speed()) } else { 0 }
 }

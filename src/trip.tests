@@ -32,6 +32,27 @@ test "steering changes lane only into a gap, and only then jolts" {
   expect trip.traffic.road.ambulance.lane == 2 and trip.jolts == 1
 }
 
+test "hard braking, swerves and dead stops add up, and all come off the score" {
+  var trip = Trip.new(standing(["c....."] + empty_rows(29) + ["..A..."]))
+  trip.obey(:speed_up)
+  trip.obey(:speed_up)
+  run_for(edit trip, 15)
+  trip.obey(:steer(:left))
+  expect trip.jolts == 4
+  trip.obey(:brake)
+  trip.obey(:brake)
+  run_for(edit trip, 2)
+  expect trip.jolts == 6 and trip.last_felt?.jolt.bump == :hard_braking
+  trip.obey(:speed_up)
+  trip.obey(:steer(:left))
+  expect trip.jolts == 7
+  run_for(edit trip, 283)
+  expect trip.jolts == 13
+
+  // Half a minute earns 2,000 points, and 100 / 113 is 88%.
+  expect trip.points() == 1760
+}
+
 test "the siren needs two seconds between calls" {
   var trip = Trip.new(standing([".cAc.."]))
   trip.obey(:brake)
