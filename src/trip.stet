@@ -86,6 +86,15 @@ pub fn Trip.obey(edit self, command: Command) {
         swerve_cost(old @ambulance.speed)
       }
 
+  // The siren sounds when it's ready and at no other time. Wherever it's aimed, it has to recharge.
+  claim if command is :call and (old self).can_call() {
+    @last_call_at == @traffic.now
+      and siren.has_asked(@traffic, @aim, (old @traffic.requests).size)
+      and (old @traffic.requests).is_prefix_of(@traffic.requests)
+  } else {
+    @last_call_at == old @last_call_at and @traffic.requests == old @traffic.requests
+  }
+
   if @has_arrived() { return }
   match command {
     :steer(side) => if @traffic.move_ambulance(side) { @feel(@ambulance.swerve()) }
@@ -108,10 +117,18 @@ pub fn Trip.tick(edit self) {
     @traffic.now == old @traffic.now + 1 and @jolts == old @jolts + (old self).next_jolts()
   }
 
+  // Only time recharges the siren.
+  claim @last_call_at == old @last_call_at
+
   if @has_arrived() { return }
   @feel(@ambulance.follow_gear())
   if @ambulance.roll() and not @traffic.move_ambulance(:ahead) { @feel(@ambulance.stop_short()) }
   @traffic.tick()
+}
+
+// The siren takes two seconds to recharge.
+spec fn Trip.can_call(self) -> Bool {
+  not @has_arrived() and if @last_call_at is some(at) { at + 20 <= @traffic.now } else { true }
 }
 
 spec fn Trip.is_behind_car(self) -> Bool {

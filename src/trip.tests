@@ -68,6 +68,19 @@ test "the siren needs two seconds between calls" {
   expect picture(trip.traffic, 1) == ["c.A.c."]
 }
 
+test "a call over the curb has to recharge too" {
+  (row, curb, inward) =
+    each(("Ac....", Direction.left, Direction.right), ("....cA", Direction.right, Direction.left))
+  var trip = Trip.new(standing([row]))
+  for command in [Command.brake, :aim(curb), :call, :aim(inward)] { trip.obey(command) }
+  run_for(edit trip, 19)
+  trip.obey(:call)
+  expect trip.traffic.requests.is_empty()
+  run_for(edit trip, 1)
+  trip.obey(:call)
+  expect trip.traffic.requests.size == 1
+}
+
 test "nothing changes the score once the ambulance has arrived" {
   var trip = Trip.new(standing(["..A..."]))
   trip.obey(:speed_up)
