@@ -36,4 +36,5 @@ SPEC.md is a short brief, so these are decisions that the owner may want to chan
   tenth of a second that the speed is more than a gear too high. Smoothness is 100 / (100 + jolts).
 - The four stars take 250, 400, 600 and 800 points.
 - The best score is kept only while you retry one jam. Nothing is saved.
+- A vehicle that moved in the last tenth of a second is drawn halfway. Changing lanes ends that.
 - A terminal that's too small pauses the trip.

@@ -37,7 +37,13 @@ pub fn App.pause(edit self) {
 pub fn App.resume(edit self) { @is_paused = false }
 
 pub fn App.obey(edit self, command: Command) {
-  if not @is_paused { @trip.obey(command) }
+  if @is_paused { return }
+  lane = @trip.traffic.road.ambulance.lane
+  @trip.obey(command)
+
+  // A change of lane is instant, so every vehicle has to finish its move. Otherwise the ambulance
+  // could be drawn over a car, while one of them is still halfway out of a cell.
+  if @trip.traffic.road.ambulance.lane != lane { @road_before = @trip.traffic.road }
 }
 
 pub fn App.tick(edit self) {

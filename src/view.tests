@@ -1,4 +1,8 @@
 // A Session runs the view with no terminal.
+import random
+import extra/tui { Frame }
+import ./road { Road }
+import ./sight { Sight, vehicles_on }
 
 const enter = "\r"
 const up = "\x1b[A"
@@ -20,9 +24,11 @@ fn Game.new() -> Game {
   game
 }
 
-fn Game.screen(edit self) -> Text {
-  @session.render((edit provider) => with ui.View = edit provider { show(edit @app) }).text()
+fn Game.frame(edit self) -> Frame {
+  @session.render((edit provider) => with ui.View = edit provider { show(edit @app) })
 }
+
+fn Game.screen(edit self) -> Text { @frame().text() }
 
 fn Game.press(edit self, keys: Str) {
   @session.send_keys(keys)
@@ -236,4 +242,44 @@ test "whatever is pressed, the ambulance stays in sight while it's being driven"
     game.wait(pause)
     expect game.app.is_paused or game.screen().contains("█+█")
   }
+}
+
+// At this width, the road starts at the left edge of the screen.
+fn Game.narrow(number: u32, height: Int) -> Game {
+  var game = Game { app: App.new(number), session: ui.Session.new((75, height)) }
+  game.press(enter)
+  game
+}
+
+fn Game.expect_road(edit self, before: Road) {
+  frame = @frame()
+  expect Sight(frame).vehicles() == vehicles_on(@app.trip.traffic, before, frame.rows)
+}
+
+// Plays with random keys, and looks at the road after each tick and each key.
+fn Game.watch_road(edit self, seed: u32, ticks: Int) {
+  var rng = random.new(seed)
+  for _ in 0..ticks {
+    before = copy @app.trip.traffic.road
+    @session.advance(tick_length)
+    @expect_road(before)
+    lane = @app.trip.traffic.road.ambulance.lane
+    @press(every_key[rng.below(8)])
+    road = copy @app.trip.traffic.road
+    @expect_road(if road.ambulance.lane == lane { before } else { road })
+  }
+}
+
+type Height = Int where 22 <= it <= 60
+
+test "the screen shows every vehicle where it is, and no others" (number: u32, height: Height) {
+  set_time_limit(120s)
+  var game = Game.narrow(number, height)
+  game.watch_road(seed: number, ticks: 60)
+}
+
+test "a change of lane just after a tick doesn't draw the ambulance over a car" {
+  set_time_limit(120s)
+  var game = Game.narrow(2545, 22)
+  game.watch_road(seed: 2545, ticks: 100)
 }
