@@ -1,7 +1,7 @@
 // Reads the road back from a frame, as a player would. It knows what things look like and how far
 // apart the lanes are, and uses nothing from scene.
-import extra/tui { Frame, Style }
-import ./road { Cell, Direction, Road }
+import extra/tui { Color, Frame, Style }
+import ./road { Direction, Road }
 import ./traffic { Traffic }
 
 pub type Kind = ambulance | car | truck
@@ -16,6 +16,11 @@ pub data Vehicle {
   has_hazard_lights: Bool = false,
   arrow: Direction? = none,
 }
+
+pub type Light = unlit | green | red | flash
+
+// A cell of the beam. Its row counts from the ambulance's.
+pub data Spot { lane: Int, row: Int, mark: Char, light: Light }
 
 data Glyph { char: Char, style: Style }
 
@@ -69,6 +74,36 @@ pub fn Sight.vehicles(self) -> List<Vehicle> {
   for up in -2..@lines.size - 3 {
     for across in 0..=10 {
       if @vehicle(up, across) is some(vehicle) { found.push(vehicle) }
+    }
+  }
+
+  found
+}
+
+fn light_of(ground: Color) -> Light? {
+  match ground {
+    :numbered(237) => :unlit
+    :numbered(22) => :green
+    :numbered(52) => :red
+    :numbered(136) => :flash
+    else => none
+  }
+}
+
+// Returns the cells that are lit or marked, nearest first. No vehicle may be between two cells.
+pub fn Sight.beam(self) -> List<Spot> {
+  var found = List<Spot>()
+  for row in -1..(@lines.size - 2) / 2 {
+    for lane in 0..6 {
+      left = @glyph(2 * row, middle_column(2 * lane) - 2)
+      expect left == @glyph(2 * row, middle_column(2 * lane) + 2)
+      if light_of(left.style.background) is some(light) {
+        // The mark is green or red too, even while the beam isn't lit.
+        expect left.style.color == :numbered(if left.char == '·' { 120 } else { 203 })
+        found.push(Spot { lane, row, mark: left.char, light })
+      } else {
+        expect left.char == ' '
+      }
     }
   }
 
