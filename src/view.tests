@@ -125,6 +125,36 @@ test "the passenger complains of a jolt for a while, and the ride's mark stays d
   expect not game.screen().contains("OUCH!") and game.screen().contains("86%")
 }
 
+test "the dashboard says which bump the passenger felt" {
+  var game = Game()
+  game.press(up)
+  game.wait(6)
+  game.press(left)
+  expect game.screen().contains("Whoa!") and game.screen().contains("99%")
+  game.press("{down}{down}")
+  game.wait(1)
+  expect game.screen().contains("Oof!") and game.screen().contains("98%")
+}
+
+// Returns the words that are highlighted on the dashboard.
+fn Game.choices(edit self) -> List<Text> {
+  runs = @frame().runs().flat_map(line => line.filter(run => run.style.reverse and run.style.bold))
+  runs.map(run => run.text.trim())
+}
+
+test "the dashboard highlights the gear and the aim that were chosen" {
+  var game = Game()
+  expect game.choices() == ["crawl", "ahead"]
+  for (keys, gear, aim) in [
+    ("{down}a", "stop", "left"),
+    ("{up}{up}d", "cruise", "right"),
+    ("{up}w", "rush", "ahead"),
+  ] {
+    game.press(keys)
+    expect game.choices() == [gear, aim]
+  }
+}
+
 test "nothing happens until the player has read the briefing" {
   var game = Game.at_briefing()
   game.press("{left}{up} ")
@@ -185,6 +215,32 @@ test "the results show the time, the ride and the score, and driving keys leave 
   for text in ["6:30.6, for 153 points", "× 100%", "Score    153", "☆ ☆ ☆ ☆"] {
     expect game.screen().contains(text)
   }
+}
+
+// Calls whenever the siren is ready, and goes up a gear at this interval whatever is in the way.
+fn Game.arrive_roughly(edit self, interval: Int) {
+  while not @app.trip.has_arrived() {
+    if @app.trip.traffic.now % interval == 0 { @app.obey(:speed_up) }
+    @app.obey(:call)
+    @app.tick()
+  }
+}
+
+test "the results of a rough trip show what its jolts cost" {
+  set_time_limit(120s)
+
+  // In jam 3 the time alone would earn a star, and the ride loses it.
+  (number, interval, stars) = each((1, 25, 0), (3, 300, 0), (4, 300, 1))
+  var game = Game.narrow(u32(number), 24)
+  game.arrive_roughly(interval)
+  (ticks, jolts) = (game.app.trip.traffic.now, game.app.trip.jolts)
+  (time_points, ride) = (600_000 / ticks, 10_000 / (100 + jolts))
+  points = time_points * ride / 100
+  screen = game.screen()
+  expect ride < 100 and screen.contains("Ride     × {ride}% ")
+  expect screen.contains("Time     {dashboard.clock(ticks)}, for {time_points} points")
+  expect screen.contains("Score    {points} ")
+  expect screen.count("★") == stars and screen.count("☆") == 4 - stars
 }
 
 test "R plays the same jam again, with the best score so far to beat" {
