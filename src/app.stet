@@ -1,6 +1,6 @@
 // A sitting at the game. This module knows nothing about the screen.
 import ./jam
-import ./road { Road }
+import ./road { Road, is_within_a_step }
 import ./trip { Command, Trip }
 
 pub type App {
@@ -13,6 +13,14 @@ pub type App {
   // The best score of the earlier trips through this jam.
   pub readonly score_to_beat: Size? = none,
 }
+  // The screen is given the same cars twice, a step apart at most.
+  claim is_within_a_step(@road_before.cars, @trip.traffic.road.cars)
+  // Only starting over changes the number of cars, or takes back time or jolts.
+  claim every method except [retry, next_jam] {
+    is_within_a_step(old @trip.traffic.road.cars, @trip.traffic.road.cars)
+      and @trip.traffic.now >= old @trip.traffic.now
+      and @trip.jolts >= old @trip.jolts
+  }
 
 pub fn App.new(jam_number: jam.Number) -> App {
   traffic = jam.generate(jam_number)
@@ -47,6 +55,10 @@ pub fn App.obey(edit self, command: Command) {
 }
 
 pub fn App.tick(edit self) {
+  // The clock runs just while the ambulance is being driven.
+  claim @trip.traffic.now
+    == old @trip.traffic.now + if old @is_paused or (old @trip).has_arrived() { 0 } else { 1 }
+
   @road_before = @trip.traffic.road
   if not @is_paused { @trip.tick() }
   if @trip.has_arrived() { @pause() }

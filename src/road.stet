@@ -31,6 +31,12 @@ pub spec fn is_one_step(from: Cell, to: Cell) -> Bool {
     or (to.lane == from.lane and to.row == from.row + 1)
 }
 
+// Says that no car has vanished or appeared, and that none has gone more than a step.
+pub spec fn is_within_a_step(before: [Cell], after: [Cell]) -> Bool {
+  before.size == after.size
+    and every car, cell in after { cell == before[car] or is_one_step(before[car], cell) }
+}
+
 pub spec fn leads_to(from: Cell, direction: Direction, to: Cell) -> Bool {
   match direction {
     :left => to.row == from.row and to.lane == from.lane - 1

@@ -1,7 +1,7 @@
 // One run to the hospital: the player's commands, and what each tick does.
 import ./ambulance { Ambulance, Jolt, dead_stop_cost, swerve_cost }
 import ./jam { hospital_row }
-import ./road { Direction, leads_to }
+import ./road { Direction, is_within_a_step, leads_to }
 import ./score
 import ./siren
 import ./traffic { Ticks, Traffic }
@@ -22,6 +22,8 @@ pub type Trip {
   pub readonly last_felt: Felt? = none,
   pub readonly jolts: Size = 0,
 }
+  // Nothing that happens in a trip removes a car, adds one or makes one jump.
+  claim every method { is_within_a_step(old @traffic.road.cars, @traffic.road.cars) }
   // No jolt is forgotten and no time is given back, and after arrival there's no more of either.
   claim every method { @jolts >= old @jolts and @traffic.now >= old @traffic.now }
   claim every method except [feel] {
@@ -110,8 +112,6 @@ pub fn Trip.obey(edit self, command: Command) {
 
 // The ambulance moves before the cars do. Once it has arrived, the clock stops.
 pub fn Trip.tick(edit self) {
-  claim @traffic.road.cars.size == (old @traffic.road.cars).size
-
   // Every tick of the trip is counted, and so is every jolt in it.
   claim if not (old self).has_arrived() {
     @traffic.now == old @traffic.now + 1 and @jolts == old @jolts + (old self).next_jolts()
