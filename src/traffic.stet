@@ -27,7 +27,7 @@ pub type Traffic {
   // The open requests, in the order in which the drivers were asked.
   pub readonly requests: List<Request> = [],
   pub readonly now: Ticks = 0,
-  paces: [Pace; lane_count],
+  pub readonly paces: [Pace; lane_count],
 }
   claim @drivers.size == @road.cars.size
   claim every request in @requests { request.car < @drivers.size and request.asked_at <= @now }
@@ -175,6 +175,17 @@ pub fn Traffic.tick(edit self) {
       or ((old self).is_due(request) and (old self).wants(request, @road.cars[request.car]))
   }
 
+  // A driver who hasn't been asked creeps ahead when they can, and otherwise stays put.
+  claim every car, cell in old @road.cars {
+    if not (old self).has_request(car) {
+      if (old self).can_creep(car, cell) {
+        leads_to(cell, :ahead, @road.cars[car])
+      } else {
+        @road.cars[car] == cell
+      }
+    }
+  }
+
   // Until a driver moves or their request lapses, it stays just as it was. Those who still wait
   // keep their order, ahead of anyone who's asked in this tick.
   claim @now == old @now + 1
@@ -200,6 +211,11 @@ pub fn Traffic.tick(edit self) {
   // Nobody else is asked in a tick. A neighbor gets the request of the first driver whom they
   // block, and neighbors join the queue in the order of those drivers.
   claim @are_passed_on((old self).still_waiting(@road.cars).size)
+
+  // So passing requests around never makes them last longer.
+  claim every request in @requests {
+    any earlier in old @requests { request.expires_at == earlier.expires_at }
+  }
 
   moves = List.filled_by(@road.cars.size, car => @next_cell(car))
   @road.move_cars(moves)
@@ -253,6 +269,18 @@ pub spec fn Traffic.can_be_asked(self, car: Car) -> Bool {
 
 pub spec fn Traffic.has_request(self, car: Car) -> Bool {
   @requests.any(request => request.car == car)
+}
+
+// Says that it's the turn of the car in this cell, and that there's a gap ahead which nobody wants.
+spec fn Traffic.can_creep(self, car: Car, cell: Cell) -> Bool {
+  @can_be_asked(car)
+    and cell.row >= @road.ambulance.row
+    and (@now + cell.row + 1) % @paces[cell.lane] == 0
+    and any gap: Cell {
+      leads_to(cell, :ahead, gap)
+        and @road.is_free(gap)
+        and every request in @requests { not @wants(request, gap) }
+    }
 }
 
 // Says that this request was just made of a driver who was asked to go that way. A truck, or a car
