@@ -38,7 +38,7 @@ table jolt_size(bump: Bump, gear: Gear) -> Size {
 pub type Ambulance {
   pub readonly gear: Gear = :crawl,
   pub readonly speed: Speed = 0,
-  progress: Size = 0,
+  pub readonly progress: Size = 0,
 }
 
 pub fn Ambulance.new() -> Ambulance { Ambulance {} }
