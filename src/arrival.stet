@@ -64,6 +64,8 @@ fn gain_a_row(edit trip: Trip) {
 
   for row in reverse start.row + 1..last_row + 1 {
     invariant is_calm(trip) and trip.traffic.road.ambulance == start
+
+    // The gap has come back as far as the last row that was waited for.
     invariant is_gap_ahead(trip, Cell { ..start, row })
 
     wait_until_free(edit trip, Cell { ..start, row })
