@@ -15,6 +15,8 @@ pub type App {
 }
   // The screen is given the same cars twice, a step apart at most.
   claim is_within_a_step(@road_before.cars, @trip.traffic.road.cars)
+  // Nothing is left between two cells in a pause.
+  claim if @is_paused { identical(@road_before, @trip.traffic.road) }
   // Only starting over changes the number of cars, or takes back time or jolts.
   claim every method except [retry, next_jam] {
     is_within_a_step(old @trip.traffic.road.cars, @trip.traffic.road.cars)
@@ -45,6 +47,9 @@ pub fn App.pause(edit self) {
 pub fn App.resume(edit self) { @is_paused = false }
 
 pub fn App.obey(edit self, command: Command) {
+  // A pause can't be used to steer or to call for free.
+  claim if old @is_paused { identical(self, old self) }
+
   if @is_paused { return }
   lane = @trip.traffic.road.ambulance.lane
   @trip.obey(command)

@@ -88,6 +88,12 @@ pub fn Trip.obey(edit self, command: Command) {
         swerve_cost(old @ambulance.speed)
       }
 
+  // No key gains any ground, and only steering moves the ambulance, a lane in that direction.
+  claim @ambulance.speed == old @ambulance.speed and @ambulance.progress == old @ambulance.progress
+  claim @traffic.road.ambulance == old @traffic.road.ambulance
+    or (command is :steer(side)
+      and leads_to(old @traffic.road.ambulance, side, @traffic.road.ambulance))
+
   // The siren sounds when it's ready and at no other time. Wherever it's aimed, it has to recharge.
   claim if command is :call and (old self).can_call() {
     @last_call_at == @traffic.now
@@ -116,6 +122,11 @@ pub fn Trip.tick(edit self) {
   claim if not (old self).has_arrived() {
     @traffic.now == old @traffic.now + 1 and @jolts == old @jolts + (old self).next_jolts()
   }
+
+  // The ambulance goes straight on, a cell at most, and never into one that held a car.
+  claim @traffic.road.ambulance == old @traffic.road.ambulance
+    or (leads_to(old @traffic.road.ambulance, :ahead, @traffic.road.ambulance)
+      and not (old self).is_behind_car())
 
   // Only time recharges the siren.
   claim @last_call_at == old @last_call_at
