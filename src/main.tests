@@ -2,6 +2,7 @@
 import sockets { FakeSignals }
 import system { FakeEnv, FakeLog, FakeStdin, FakeStdout }
 import unix { FakeTerminal }
+import extra/tui { Pane }
 
 with Env = FakeEnv { vars: Map(), arguments: ["--jam", "1"] },
   Log = FakeLog.new(),
@@ -42,6 +43,18 @@ test "--jam picks the jam, up to the largest number" {
   Env.arguments = ["--jam", "4294967295"]
   Stdin.after(1s, "q")
   expect main() == 0 and Stdout.out.contains("4294967295")
+}
+
+test "with no --jam, the jam is a random one from 1 to 9999" {
+  run_as_written()
+  (drawn, shown) = each((0, "1"), (9998, "9999"))
+  Env.arguments = []
+  Random.below.answer_next(drawn)
+  Stdin.after(1s, "q")
+  expect main() == 0
+  var screen = Pane.new(80, 24, 0)
+  _ = screen.push(Stdout.out[..Stdout.out.find_bytes("\x1b[?1049l") else Stdout.out.size])
+  expect screen.frame(0).text().contains("jam {shown}\n")
 }
 
 test "a jam that doesn't exist is refused" {

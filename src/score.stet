@@ -41,4 +41,6 @@ expect points(600, 0) == 1000
 expect points(1200, 0) == 500
 expect points(600, 100) == 500
 expect points(500, 25) == 960
-expect [0, 249, 250, 599, 600, 800, 5000].map(stars) == [0, 0, 1, 2, 3, 4, 4]
+
+expect [0, 249, 250, 399, 400, 599, 600, 799, 800, 5000].map(stars)
+  == [0, 0, 1, 1, 2, 2, 3, 3, 4, 4]

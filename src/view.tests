@@ -125,6 +125,18 @@ test "the passenger complains of a jolt for a while, and the ride's mark stays d
   expect not game.screen().contains("OUCH!") and game.screen().contains("86%")
 }
 
+test "the gauges fill with the distance, the siren's charge and the ride" {
+  var game = Game()
+  game.press(" ")
+  game.wait(10)
+  for text in ["Hospital ┈┈┈┈┈┈┈┈┈┈┈┈┈┈ ", "Siren    ━━━━━━━┈┈┈┈┈┈┈ ", "Ride     ━━━━━━━━━━━━━━ "] {
+    expect game.screen().contains(text)
+  }
+
+  while game.app.trip.traffic.road.ambulance.row < 60 { game.app.tick() }
+  expect game.screen().contains("Hospital ━━━━━━━┈┈┈┈┈┈┈ 300 m")
+}
+
 test "the dashboard says which bump the passenger felt" {
   var game = Game()
   game.press(up)
@@ -257,6 +269,14 @@ test "R plays the same jam again, with the best score so far to beat" {
     game.arrive(uses_siren: false)
     expect game.screen().contains("153  your best is {best}")
   }
+}
+
+test "a tie doesn't beat the best score" {
+  var game = Game()
+  game.arrive(uses_siren: false)
+  game.press("r")
+  game.arrive(uses_siren: false)
+  expect game.screen().contains("153  your best is 153")
 }
 
 test "a trip that's given up sets no score to beat" {
