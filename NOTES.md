@@ -27,6 +27,9 @@ SPEC.md is a short brief, so these are decisions that the owner may want to chan
 - Called from behind, a driver takes a free side, the outer one if both are free, or else pulls
   forward. A truck, or a car that's asked toward the curb, always pulls forward.
 - A driver takes 0.2 s to react, and keeps a request and its place in the queue if asked again.
+- A neighbor is asked to go the same way as the driver whom they block. If they block two, it's the
+  one who was asked first.
+- The ambulance isn't in the queue, so it can take a gap that a driver is waiting for.
 - A call's requests, with all those that were passed on from it, lapse after 1.6 s.
 - A driver who's pulled over ignores the siren and the neighbors, and so passes nothing on.
 - The beam's forecast looks 1.6 s ahead, and assumes that the ambulance stays where it is.
