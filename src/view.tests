@@ -125,6 +125,22 @@ test "the passenger complains of a jolt for a while, and the ride's mark stays d
   expect not game.screen().contains("OUCH!") and game.screen().contains("86%")
 }
 
+test "after running up on a car gently in a high gear, the ambulance sets off at a crawl" {
+  var game = Game()
+  game.wait(56)
+  game.press(down)
+  game.wait(5)
+  game.press("{up}{up}")
+  game.wait(1)
+  expect game.screen().contains(" 4 km/h") and game.choices() == ["cruise", "ahead"]
+  game.wait(1)
+  expect game.screen().contains(" 0 km/h") and game.choices() == ["crawl", "ahead"]
+
+  // It follows the car as that creeps on, and doesn't run into it again at speed.
+  game.wait(40)
+  expect game.app.trip.traffic.road.ambulance.row > 6 and game.app.trip.jolts == 0
+}
+
 test "the gauges fill with the distance, the siren's charge and the ride" {
   var game = Game()
   game.press(" ")
