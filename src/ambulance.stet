@@ -107,6 +107,9 @@ pub spec fn Ambulance.braking_cost(self) -> Int {
   if @speed > @gear.speed + 20 { 1 } else { 0 }
 }
 
+// Says that the ambulance is going no faster than a crawl, and isn't about to.
+pub spec fn Ambulance.is_crawling(self) -> Bool { @speed <= 20 and @gear is :stop | :crawl }
+
 // The speed in the next tick, unless a car is in the way.
 pub spec fn Ambulance.next_speed(self) -> Int {
   if @braking_cost() > 0 { return @speed - hard_braking }

@@ -128,6 +128,18 @@ pub fn Trip.tick(edit self) {
     or (leads_to(old @traffic.road.ambulance, :ahead, @traffic.road.ambulance)
       and not (old self).is_behind_car())
 
+  // Running up on a car at any speed leaves the ambulance at a crawl at most. Nothing else in a
+  // tick changes the gear, so the player can pick one while waiting behind a car.
+  claim if (old self).runs_up_on_car() and old @ambulance.gear is not :stop {
+    @ambulance.gear is :crawl
+  } else {
+    @ambulance.gear == old @ambulance.gear
+  }
+
+  // So one dead stop never leads to another jolt, unless the player speeds up again.
+  claim if (old self).runs_up_on_car() { @ambulance.is_crawling() }
+  claim if (old @ambulance).is_crawling() { @ambulance.is_crawling() and @jolts == old @jolts }
+
   // Only time recharges the siren.
   claim @last_call_at == old @last_call_at
 
@@ -146,8 +158,15 @@ spec fn Trip.is_behind_car(self) -> Bool {
   any cell in @traffic.road.cars { leads_to(@traffic.road.ambulance, :ahead, cell) }
 }
 
+spec fn Trip.stops_dead(self) -> Bool { @ambulance.reaches_next_cell() and @is_behind_car() }
+
+// An ambulance that's already standing behind the car is only waiting.
+spec fn Trip.runs_up_on_car(self) -> Bool {
+  not @has_arrived() and @ambulance.speed > 0 and @stops_dead()
+}
+
 // What the passenger feels in the next tick.
 spec fn Trip.next_jolts(self) -> Int {
-  stops_dead = @ambulance.reaches_next_cell() and @is_behind_car()
-  @ambulance.braking_cost() + if stops_dead { dead_stop_cost(@ambulance.next_speed()) } else { 0 }
+  @ambulance.braking_cost()
+    + if @stops_dead() { dead_stop_cost(@ambulance.next_speed()) } else { 0 }
 }
