@@ -34,7 +34,8 @@ SPEC.md is a short brief, so these are decisions that the owner may want to chan
 - A driver who's pulled over ignores the siren and the neighbors, and so passes nothing on.
 - The beam's forecast looks 1.6 s ahead, and assumes that the ambulance stays where it is.
 - The ambulance never hits anything. Steering into a car or the curb does nothing, and running up on
-  a car stops it dead, after which it sets off at a crawl.
+  a car stops it dead, after which it sets off at a crawl, unless it was braking to a stop. A gear
+  that's picked while it waits there is kept.
 - A swerve costs 1 jolt at a cruise and 4 at a rush, and a dead stop 6 and 15. Braking costs 1 in each
   tenth of a second that the speed is more than a gear too high. Smoothness is 100 / (100 + jolts).
 - The four stars take 250, 400, 600 and 800 points.

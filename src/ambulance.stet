@@ -87,7 +87,11 @@ pub fn Ambulance.stop_short(edit self) -> Jolt? {
   claim (result?.size else 0) == dead_stop_cost(old @speed) and @speed == 0
 
   jolt = @jolt(:emergency_stop)
-  if @speed > Gear.crawl.speed and @gear is not :stop { @gear = :crawl }
+
+  // One that's waiting behind a car gains a tick's speed and is stopped again in every tick. It
+  // keeps its gear, or the player could never pick one there.
+  is_waiting = @speed <= acceleration
+  if not is_waiting and @gear is not :stop { @gear = :crawl }
   @speed = 0
   @progress = cell_length - 1
   jolt

@@ -22,6 +22,14 @@ test "rushing at a car ends in an emergency stop, and moves neither into the oth
   expect trip.jolts == 15 and trip.last_felt?.jolt.bump == :emergency_stop
 }
 
+test "a gear that's picked while waiting behind a car is kept" {
+  var trip = Trip.new(standing(["..c...", "..A..."]))
+  run_for(edit trip, 20)
+  trip.obey(:speed_up)
+  run_for(edit trip, 20)
+  expect trip.ambulance.gear == :cruise and trip.ambulance.speed == 0 and trip.jolts == 0
+}
+
 test "steering changes lane only into a gap, and only then jolts" {
   var trip = Trip.new(standing(List.filled(9, "c.....") + ["cA...."]))
   trip.obey(:speed_up)
