@@ -1,5 +1,5 @@
 // Whom the siren reaches, and what it asks them to do.
-import ./road { Cell, Direction, Lane, Road, lane_count }
+import ./road { Cell, Direction, Lane, Road, lane_count, leads_to }
 import ./traffic { Traffic, patience }
 
 // How many rows in front of the ambulance the siren reaches.
@@ -32,6 +32,8 @@ pub fn beam(road: Road, aim: Direction) -> List<Cell> {
 // Drivers edge away from the siren. One who's straight in front of it takes a free side, the outer
 // one if both are free, or else pulls forward.
 fn way_to_edge(road: Road, cell: Cell, aim: Direction) -> Direction {
+  claim result == way_asked(road, cell, aim)
+
   if aim is not :ahead { return aim }
   sides: [Direction; 2] = if cell.lane < lane_count / 2 { [:left, :right] } else { [:right, :left] }
   sides.first_where(side => road.gap(cell, side) is not none) else :ahead
@@ -81,15 +83,30 @@ pub spec fn has_asked(traffic: Traffic, aim: Direction, first: Size) -> Bool {
   }
 }
 
-// A call asks only drivers in the beam, nearest first. A call to a side sends them that way.
+// A call asks only drivers in the beam, nearest first, and gives each of them the full 1.6 s.
 spec fn are_from_call(traffic: Traffic, aim: Direction, first: Size) -> Bool {
   (cars, requests) = (traffic.road.cars, traffic.requests)
   every place in first..requests.size {
     cell = cars[requests[place].car]
     reaches(traffic.road.ambulance, aim, cell)
-      and (aim is :ahead or traffic.is_new(requests[place], aim, traffic.now + 16))
+      and traffic.is_new(requests[place], way_asked(traffic.road, cell, aim), traffic.now + 16)
       and every earlier in first..place { cars[requests[earlier].car].row < cell.row }
   }
+}
+
+// The way that a call sends the driver in this cell. Lanes 0 to 2 are nearer the left curb.
+spec fn way_asked(road: Road, cell: Cell, aim: Direction) -> Direction {
+  match (aim, has_room(road, cell, :left), has_room(road, cell, :right)) {
+    (:left | :right, _, _) => aim
+    (_, true, true) => if cell.lane <= 2 { :left } else { :right }
+    (_, true, false) => :left
+    (_, false, true) => :right
+    (_, false, false) => :ahead
+  }
+}
+
+spec fn has_room(road: Road, cell: Cell, side: Direction) -> Bool {
+  any gap: Cell { leads_to(cell, side, gap) and road.is_free(gap) }
 }
 
 pub data Outlook { cell: Cell, is_open: Bool }
