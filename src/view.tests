@@ -269,6 +269,7 @@ test "the results of a rough trip show what its jolts cost" {
   expect screen.contains("Time     {dashboard.clock(ticks)}, for {time_points} points")
   expect screen.contains("Score    {points} ")
   expect screen.count("★") == stars and screen.count("☆") == 4 - stars
+  expect screen.contains(if stars == 0 { "could have walked" } else { "got there in the end" })
 }
 
 test "R plays the same jam again, with the best score so far to beat" {
