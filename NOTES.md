@@ -8,6 +8,12 @@ SPEC.md is a short brief, so these are decisions that the owner may want to chan
 - **Who was asked first, when one call reaches several drivers?** The one nearest the ambulance.
 - **Can a run be lost?** No. The brief scores a run and names no way to lose, so a bad one just
   scores badly.
+- **May the ambulance take a gap that a driver is waiting for?** Yes, since it isn't in the queue.
+  Otherwise it would have to be refused a cell that looks free.
+- **Does a driver who's pulled over pass a request on?** No. They ignore the siren and the
+  neighbors, even with room to move, which is how a hasty call packs a wall.
+- **What do the beam's marks mean while the siren recharges?** What a call would do if it could
+  sound now. So a cell can have a green dot while Space does nothing. They could be hidden instead.
 
 ## Rules that must always hold
 1. No two vehicles ever share a cell, and none leaves the six lanes.
@@ -29,15 +35,14 @@ SPEC.md is a short brief, so these are decisions that the owner may want to chan
 - A driver takes 0.2 s to react, and keeps a request and its place in the queue if asked again.
 - A neighbor is asked to go the same way as the driver whom they block. If they block two, it's the
   one who was asked first.
-- The ambulance isn't in the queue, so it can take a gap that a driver is waiting for.
 - A call's requests, with all those that were passed on from it, lapse after 1.6 s.
-- A driver who's pulled over ignores the siren and the neighbors, and so passes nothing on.
 - The beam's forecast looks 1.6 s ahead, and assumes that the ambulance stays where it is.
 - The ambulance never hits anything. Steering into a car or the curb does nothing, and running up on
   a car stops it dead, after which it sets off at a crawl, unless it was braking to a stop. A gear
   that's picked while it waits there is kept.
 - A swerve costs 1 jolt at a cruise and 4 at a rush, and a dead stop 6 and 15. Braking costs 1 in each
   tenth of a second that the speed is more than a gear too high. Smoothness is 100 / (100 + jolts).
+- Those costs go by the real speed and not the gear: over 20 km/h is a cruise, and over 40 a rush.
 - The four stars take 250, 400, 600 and 800 points.
 - The best score is kept only while you retry one jam. Nothing is saved.
 - A vehicle that moved in the last tenth of a second is drawn halfway. Changing lanes ends that.
