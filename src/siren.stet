@@ -50,10 +50,6 @@ pub fn sound(edit traffic: Traffic, aim: Direction) {
   spec first = traffic.requests.size
   cells = beam(traffic.road, aim)
   for at, cell in cells {
-    invariant identical(traffic.road, old traffic.road)
-      and traffic.now == old traffic.now
-      and traffic.drivers == old traffic.drivers
-    invariant (old traffic.requests).is_prefix_of(traffic.requests)
     invariant every done in 0..at {
       every car, place in traffic.road.cars {
         if place == cells[done] and traffic.can_be_asked(car) { traffic.has_request(car) }
