@@ -1,20 +1,5 @@
 # Notes
 
-## Open questions
-SPEC.md is a short brief, so these are decisions that the owner may want to change.
-
-- **Whom does each aim reach?** Left and right reach the next lane on that side, whose drivers edge
-  further out. Ahead reaches the ambulance's own lane.
-- **Who was asked first, when one call reaches several drivers?** The one nearest the ambulance.
-- **Can a run be lost?** No. The brief scores a run and names no way to lose, so a bad one just
-  scores badly.
-- **May the ambulance take a gap that a driver is waiting for?** Yes, since it isn't in the queue.
-  Otherwise it would have to be refused a cell that looks free.
-- **Does a driver who's pulled over pass a request on?** No. They ignore the siren and the
-  neighbors, even with room to move, which is how a hasty call packs a wall.
-- **What do the beam's marks mean while the siren recharges?** What a call would do if it could
-  sound now. So a cell can have a green dot while Space does nothing. They could be hidden instead.
-
 ## Rules that must always hold
 1. No two vehicles ever share a cell, and none leaves the six lanes.
 2. Cars never vanish to make room, and none appears during a run.
@@ -23,20 +8,32 @@ SPEC.md is a short brief, so these are decisions that the owner may want to chan
 5. A blocked driver passes the request to the neighbor who is in the way.
 6. Arriving sooner, or with a smoother ride, never scores less.
 7. The hospital can always be reached, however badly the siren was used.
+8. While driving, one press of a letter, an arrow or Space never quits the game or restarts the trip.
+9. The beam shows green or red only when the siren is ready.
+10. While driving, steering toward a free cell always moves the ambulance there, whatever its speed,
+    gear, aim or charge.
 
 ## Other rules
 - The hospital is 120 cells away, shown as 600 m, and reaching its row in any lane ends the trip.
+- A trip can't be lost. A bad one just scores badly, and the wait in rule 7 needs no bound.
 - Every row of a jam starts with one to three gaps, and there are fewer toward the hospital.
 - Each lane creeps forward a cell every 3 to 6 seconds. Drivers behind the ambulance hold back.
-- The siren reaches eight rows ahead in the next lane, or four in the ambulance's own. Aimed over
-  the curb it reaches nobody, and still has to recharge.
+- Aimed left or right, the siren reaches eight rows ahead in the next lane on that side, whose drivers
+  edge further out. Aimed ahead, it reaches four in the ambulance's own. Aimed over the curb it
+  reaches nobody, and still has to recharge.
+- When one call reaches several drivers, the one nearest the ambulance is asked first.
 - Called from behind, a driver takes a free side, the outer one if both are free, or else pulls
   forward. A truck, or a car that's asked toward the curb, always pulls forward.
 - A driver takes 0.2 s to react, and keeps a request and its place in the queue if asked again.
 - A neighbor is asked to go the same way as the driver whom they block. If they block two, it's the
   one who was asked first.
+- A driver who's pulled over ignores the siren and the neighbors, even with room to move, and passes
+  nothing on. That's the wall that a hasty call packs.
+- The ambulance doesn't queue, and may take a gap that a driver is waiting for.
 - A call's requests, with all those that were passed on from it, lapse after 1.6 s.
-- The beam's forecast looks 1.6 s ahead, and assumes that the ambulance stays where it is.
+- The beam's forecast looks 1.6 s ahead, and assumes that the ambulance stands still.
+- While the siren recharges, the beam keeps its dots and crosses, in gray. They show what a call
+  would do if it could sound now.
 - The ambulance never hits anything. Steering into a car or the curb does nothing, and running up on
   a car stops it dead, after which it sets off at a crawl, unless it was braking to a stop. A gear
   that's picked while it waits there is kept.
@@ -47,3 +44,9 @@ SPEC.md is a short brief, so these are decisions that the owner may want to chan
 - The best score is kept only while you retry one jam. Nothing is saved.
 - A vehicle that moved in the last tenth of a second is drawn halfway. Changing lanes ends that.
 - A terminal that's too small pauses the trip.
+- Q pauses while driving, as P does. It quits at once at the briefing, in a pause, at the results and
+  in a terminal that's too small.
+- The opening briefing has the game's title. Once driving has begun, a pause is titled "Paused",
+  whatever caused it, and has the same help and keys. The help explains gray marks and trucks.
+- The briefing, a pause and the results fit whole at 75 by 22. Beside them, each line of the
+  dashboard is either whole or not shown.
