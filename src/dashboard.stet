@@ -122,7 +122,7 @@ fn show_keys() {
     ("↑ ↓", "speed up, brake"),
     ("A W D", "aim the siren"),
     ("Space", "sound it"),
-    ("P Q", "pause, quit"),
+    ("P Q", "pause; Q again quits"),
   ] {
     reading(keys, [Run { text: action }])
   }

@@ -11,13 +11,29 @@ with Env = FakeEnv { vars: Map(), arguments: ["--jam", "1"] },
   Stdout, Console = FakeStdout.new(),
   Terminal = FakeTerminal.new()
 
-test "q quits, and the terminal is put back" {
+test "q twice quits a trip, and the terminal is put back" {
   // If the q were lost, the program would rightly keep running.
   run_as_written()
   Stdin.after(1s, "\rd ")
-  Stdin.after(2s, "q")
+  Stdin.after(2s, "qq")
   expect main() == 0 and Terminal.mode is :normal
   expect Stdout.out.contains("►")
+}
+
+test "one q leaves a trip running, and Ctrl-C ends it at once" {
+  run_as_written()
+  Env.arguments = ["--jam", "7"]
+  Stdin.after(1s, "\r")
+  Stdin.after(2s, each("q", "Q", " "))
+  Stdin.after(7s, "\x03")
+  expect main() == 130 and Terminal.mode is :normal
+}
+
+test "q quits at the briefing and in a pause, and the terminal is put back" {
+  run_as_written()
+  Env.arguments = ["--jam", "7"]
+  Stdin.after(1s, each("q", "\rpq", "\rqq", "\rQQ"))
+  expect main() == 0 and Terminal.mode is :normal
 }
 
 test "Ctrl-C isn't a success" {

@@ -86,11 +86,15 @@ fn show_results(edit app: App) {
 }
 
 fn drive(edit app: App) {
+  // No slip of a finger can throw the trip away.
+  claim ui.quit never called
+  claim App.retry never called and App.next_jam never called
+
   for (key, command) in driving_keys {
     if is_pressed(key) { app.obey(command) }
   }
 
-  if is_pressed(:char('p')) { app.pause() }
-  quit_on_q()
+  // Q is next to A and W, so here it only pauses.
+  if is_pressed(:char('p')) or is_pressed(:char('q')) { app.pause() }
   if ui.every("tick", tick_length) { app.tick() }
 }

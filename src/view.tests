@@ -12,14 +12,14 @@ const left = "\x1b[D"
 
 type Game { app: App, session: ui.Session }
 
-fn Game.at_briefing() -> Game {
-  var game = Game { app: App.new(1), session: ui.Session.new((80, 24)) }
+fn Game.at_briefing(number: u32 = 1) -> Game {
+  var game = Game { app: App.new(number), session: ui.Session.new((80, 24)) }
   _ = game.screen()
   game
 }
 
-fn Game.new() -> Game {
-  var game = Game.at_briefing()
+fn Game.new(number: u32 = 1) -> Game {
+  var game = Game.at_briefing(number)
   game.press(enter)
   game
 }
@@ -205,6 +205,51 @@ test "P stops the trip, and P or Enter goes on with it" {
   expect game.app.trip.traffic.now == 10
 }
 
+test "Q pauses the trip, and Enter goes on with every vehicle where it was" {
+  var game = Game(7)
+  game.wait(10)
+  trip = copy game.app.trip
+  game.press(each("q", "Q"))
+  game.wait(50)
+  expect not game.session.has_quit() and game.screen().contains("Enter to drive")
+  game.press(enter)
+  expect game.screen().contains("0:01.0") and game.app.trip == trip
+  game.wait(1)
+  expect game.screen().contains("0:01.1")
+}
+
+test "while driving, no letter, arrow or Space quits the game or restarts the trip" {
+  var driving = Game(7)
+  driving.press(each("", "d "))
+  driving.wait(10)
+  var keys: List<Text> = [up, down, left, right, " "]
+  for letter in "abcdefghijklmnopqrstuvwxyz".chars {
+    keys.extend(["{letter}", "{letter.upper_ascii()}"])
+  }
+
+  for key in keys {
+    var game = copy driving
+    game.press(key)
+    expect not game.session.has_quit()
+    expect game.app.jam_number == 7 and game.app.trip.traffic.now == 10
+    expect game.app.is_paused == (key is "p" | "P" | "q" | "Q")
+  }
+}
+
+test "one Q quits at the briefing, in a pause, at the results and in a small terminal" {
+  var (briefed, paused, arrived, cramped) = (Game.at_briefing(7), Game(7), Game(7), Game(7))
+  paused.press(each("p", "q"))
+  arrived.arrive()
+  cramped.resize((40, 10))
+  key = each("q", "Q")
+  for game in [briefed, paused, arrived, cramped] {
+    var quitting = copy game
+    expect not quitting.session.has_quit()
+    quitting.press(key)
+    expect quitting.session.has_quit()
+  }
+}
+
 test "a terminal that's too small pauses the trip" {
   var game = Game()
   game.resize(each((74, 22), (75, 21)))
@@ -217,12 +262,12 @@ test "a terminal that's too small pauses the trip" {
   // At the smallest size nothing is cut off.
   expect game.screen().contains("Enter to drive") and not game.screen().contains("…")
   game.press(enter)
-  expect game.screen().contains("pause, quit") and not game.screen().contains("…")
+  expect game.screen().contains("pause; Q again quits") and not game.screen().contains("…")
 }
 
 type Extent = Int where 0 <= it <= 300
 
-test "Q quits at any size, whether the game is paused or not" (
+test "Q quits at any size, but pauses first if the ambulance is being driven" (
   columns: Extent,
   rows: Extent,
   is_paused: Bool,
@@ -231,6 +276,11 @@ test "Q quits at any size, whether the game is paused or not" (
   game.resize((columns, rows))
   game.press(if is_paused { "p" } else { " " })
   game.wait(2)
+  if not is_paused and columns >= 75 and rows >= 22 {
+    game.press("q")
+    expect game.app.is_paused and not game.session.has_quit()
+  }
+
   game.press("q")
   expect game.session.has_quit()
 }

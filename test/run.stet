@@ -33,6 +33,8 @@ fn main() {
   wait_for(terminal, edit screen, "█+█")
   wait_for(terminal, edit screen, "20 km/h")
   terminal.add("q".bytes)
+  wait_for(terminal, edit screen, "Q to quit")
+  terminal.add("q".bytes)
 
   // Read to the end, since it can't end while the terminal's buffer is full.
   while tasks.limit_waits(10s, () => terminal.next()) is not none {}
