@@ -2,6 +2,7 @@
 import extra/term_ui as ui
 import extra/tui { Run }
 import ./dashboard { bad, good, signal, strong }
+import ./scene
 
 pub fn show() {
   ui.text(
@@ -21,7 +22,9 @@ pub fn show() {
     Run { text: "· green ·", style: good },
     Run { text: " would open if you called now, and those in " },
     Run { text: "x red x", style: bad },
-    Run { text: " wouldn't.\nA driver who has " },
+    Run { text: " wouldn't. Until the siren is ready, both marks are " },
+    Run { text: "· gray x", style: scene.unlit_beam },
+    Run { text: ".\nA driver who has " },
     Run { text: "• pulled over •", style: signal },
     Run { text: " won't budge for three seconds, so a hasty call packs a wall." },
   ])

@@ -21,6 +21,10 @@ pub const min_height = lines_behind + 2 * (siren.side_reach + 2)
 const asphalt: Color = :numbered(234)
 const grass: Color = :numbered(235)
 const amber: Color = :numbered(220)
+
+// The beam while the siren recharges. The gray is lighter than a car that's pulled over.
+pub const unlit_beam = Style { color: :numbered(250), background: :numbered(237) }
+
 const car_paints: [u8; 7] = [74, 110, 140, 173, 180, 73, 175]
 
 type Scene {
@@ -62,7 +66,7 @@ fn Scene.ground_color(self, cell: Cell) -> Color {
     return :numbered(136)
   }
 
-  if @trip.recharge_left() > 0 { return :numbered(237) }
+  if @trip.recharge_left() > 0 { return unlit_beam.background }
   if @beam[distance].is_open { :numbered(22) } else { :numbered(52) }
 }
 
@@ -115,13 +119,15 @@ fn draw_verge(edit frame: Frame, column: Int, row: Int, line: Int) {
 }
 
 // These marks repeat what the beam's color says, for when it's unlit or can't be told apart.
+// Until the siren is ready they're gray, since green would promise a call that can't be made.
 fn Scene.draw_outlook(self, edit frame: Frame, outlook: Outlook) {
-  (mark, color) = if outlook.is_open {
+  (mark, lit_color) = if outlook.is_open {
     ("·", Color.numbered(120))
   } else {
     ("x", Color.numbered(203))
   }
 
+  color = if @trip.recharge_left() > 0 { unlit_beam.color } else { lit_color }
   for offset in [0, lane_width - 2] {
     @put(edit frame, lane_column(outlook.cell.lane) + offset, 2 * outlook.cell.row, mark, color)
   }

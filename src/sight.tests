@@ -98,8 +98,13 @@ pub fn Sight.beam(self) -> List<Spot> {
       left = @glyph(2 * row, middle_column(2 * lane) - 2)
       expect left == @glyph(2 * row, middle_column(2 * lane) + 2)
       if light_of(left.style.background) is some(light) {
-        // The mark is green or red too, even while the beam isn't lit.
-        expect left.style.color == :numbered(if left.char == '·' { 120 } else { 203 })
+        // A mark has the color of a lit cell, and is otherwise gray, even in a call's flash.
+        expect left.style.color == :numbered(match light {
+          :green => 120
+          :red => 203
+          :unlit | :flash => 250
+        })
+
         found.push(Spot { lane, row, mark: left.char, light })
       } else {
         expect left.char == ' '
@@ -108,6 +113,14 @@ pub fn Sight.beam(self) -> List<Spot> {
   }
 
   found
+}
+
+// Says whether the beam's green or red is anywhere on the screen, as a cell's light or as a mark.
+pub fn Sight.has_green_or_red(self) -> Bool {
+  @lines.any(line => line.any(glyph => {
+    light_of(glyph.style.background) is some(:green | :red)
+      or glyph.style.color is :numbered(120 | 203)
+  }))
 }
 
 // Returns what a frame of this height should show, if the vehicles have come from `before`.

@@ -28,6 +28,14 @@ fn Game.frame(edit self) -> Frame {
   @session.render((edit provider) => with ui.View = edit provider { show(edit @app) })
 }
 
+// At 80 columns, there are two blank ones to the left of the road. This leaves them out.
+fn Game.road(edit self) -> Frame {
+  frame = @frame()
+  var road = Frame.new((frame.columns, frame.rows))
+  for row, runs in frame.runs() { road.put_row(-2, row, runs) }
+  road
+}
+
 fn Game.screen(edit self) -> Text { @frame().text() }
 
 fn Game.press(edit self, keys: Str) {
@@ -80,6 +88,24 @@ test "drivers signal when they hear the siren, and show hazard lights once they'
   expect game.screen().contains("►") and not game.screen().contains("◄")
   game.wait(20)
   expect game.screen().contains("•") and not game.screen().contains("►")
+}
+
+test "the beam's marks are gray while the siren recharges, and green or red once it's ready" {
+  var game = Game(7)
+  game.wait(10)
+  game.press("d ")
+  game.wait(19)
+  marks = "·······x·".char_list()
+  gray = Sight(game.road()).beam()
+  expect gray.map(spot => spot.mark) == marks and gray.all(spot => spot.light is :unlit)
+  expect game.screen().contains("0:02.9") and not Sight(game.frame()).has_green_or_red()
+
+  game.wait(1)
+  lit = Sight(game.road()).beam()
+  expect game.screen().contains("ready") and lit.map(spot => spot.mark) == marks
+  for at, spot in lit {
+    expect spot.light == if at == 7 { :red } else { :green }
+  }
 }
 
 test "every vehicle in sight is drawn in its cell" {
@@ -394,9 +420,12 @@ fn Game.narrow(number: u32, height: Int) -> Game {
   game
 }
 
+// Each vehicle is where it should be, and the beam is green or red just when the siren is ready.
 fn Game.expect_road(edit self, before: Road) {
   frame = @frame()
-  expect Sight(frame).vehicles() == vehicles_on(@app.trip.traffic, before, frame.rows)
+  sight = Sight(frame)
+  expect sight.vehicles() == vehicles_on(@app.trip.traffic, before, frame.rows)
+  expect sight.has_green_or_red() == frame.text().contains("ready")
 }
 
 // Plays with random keys, and looks at the road after each tick and each key.
