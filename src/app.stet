@@ -10,6 +10,8 @@ pub type App {
   pub readonly road_before: Road,
   // A sitting starts paused, so that the player can read how to play.
   pub readonly is_paused: Bool = true,
+  // This tells the opening briefing from a later pause, which can come before the first tick.
+  pub readonly has_begun: Bool = false,
   // The best score of the earlier trips through this jam.
   pub readonly score_to_beat: Size? = none,
 }
@@ -17,6 +19,9 @@ pub type App {
   claim is_within_a_step(@road_before.cars, @trip.traffic.road.cars)
   // Nothing is left between two cells in a pause.
   claim if @is_paused { identical(@road_before, @trip.traffic.road) }
+  // Driving has begun once the game has been out of its pause, and nothing undoes that.
+  claim @is_paused or @has_begun
+  claim every method { @has_begun == (old @has_begun or not @is_paused) }
   // Only starting over changes the number of cars, or takes back time or jolts.
   claim every method except [retry, next_jam] {
     is_within_a_step(old @trip.traffic.road.cars, @trip.traffic.road.cars)
@@ -33,18 +38,25 @@ pub fn App.new(jam_number: jam.Number) -> App {
 pub fn App.retry(edit self) {
   var score_to_beat = @score_to_beat
   if @trip.has_arrived() { score_to_beat = max(@trip.points(), score_to_beat else 0) }
-  self = App { ..App.new(@jam_number), is_paused: false, score_to_beat }
+  self = App { ..App.new(@jam_number), score_to_beat }
+  @resume()
 }
 
 // After the last jam comes jam 0.
-pub fn App.next_jam(edit self) { self = App { ..App.new(@jam_number +% 1), is_paused: false } }
+pub fn App.next_jam(edit self) {
+  self = App.new(@jam_number +% 1)
+  @resume()
+}
 
 pub fn App.pause(edit self) {
   @is_paused = true
   @road_before = @trip.traffic.road
 }
 
-pub fn App.resume(edit self) { @is_paused = false }
+pub fn App.resume(edit self) {
+  @is_paused = false
+  @has_begun = true
+}
 
 pub fn App.obey(edit self, command: Command) {
   // A pause can't be used to steer or to call for free.

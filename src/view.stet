@@ -67,7 +67,8 @@ fn show_trip(app: App) {
 }
 
 fn show_briefing(edit app: App) {
-  ui.dialog("briefing", "Make Way Six Lanes", width: :fixed(64), gap: 1, () => {
+  title = if app.has_begun { "Paused" } else { "Make Way Six Lanes" }
+  ui.dialog("briefing", title, width: :fixed(64), gap: 1, () => {
     briefing.show()
     if is_pressed(:enter) or is_pressed(:char('p')) { app.resume() }
     if is_pressed(:char('r')) { app.retry() }

@@ -237,7 +237,7 @@ test "Q pauses the trip, and Enter goes on with every vehicle where it was" {
   trip = copy game.app.trip
   game.press(each("q", "Q"))
   game.wait(50)
-  expect not game.session.has_quit() and game.screen().contains("Enter to drive")
+  expect not game.session.has_quit() and game.screen().contains("Paused")
   game.press(enter)
   expect game.screen().contains("0:01.0") and game.app.trip == trip
   game.wait(1)
@@ -289,6 +289,44 @@ test "a terminal that's too small pauses the trip" {
   expect game.screen().contains("Enter to drive") and not game.screen().contains("…")
   game.press(enter)
   expect game.screen().contains("pause; Q again quits") and not game.screen().contains("…")
+}
+
+fn Game.expect_title(edit self, title: Str) {
+  screen = @screen()
+  expect screen.contains("Enter to drive")
+  for known in ["Make Way Six Lanes", "Paused"] {
+    expect screen.contains(known) == (known == title)
+  }
+}
+
+fn Game.shrink_and_grow(edit self) {
+  @resize((40, 10))
+  @resize((80, 24))
+}
+
+test "the opening briefing keeps the game's title, and a small terminal then makes a pause" {
+  var game = Game.at_briefing(7)
+  game.expect_title("Make Way Six Lanes")
+  game.shrink_and_grow()
+  game.expect_title("Make Way Six Lanes")
+  game.press(enter)
+  game.shrink_and_grow()
+  game.expect_title("Paused")
+}
+
+test "a pause is titled as one, however the trip began, and even before its first tick" {
+  var game = Game.at_briefing(7)
+  game.press(each(enter, "p", "r", "{enter}pr"))
+  game.press(each("p", "q"))
+  game.expect_title("Paused")
+}
+
+test "a pause is still titled as one in the trips after the first" {
+  var game = Game(7)
+  game.arrive()
+  game.press(each("r", "n"))
+  game.press("p")
+  game.expect_title("Paused")
 }
 
 type Extent = Int where 0 <= it <= 300

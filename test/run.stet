@@ -33,7 +33,7 @@ fn main() {
   wait_for(terminal, edit screen, "█+█")
   wait_for(terminal, edit screen, "20 km/h")
   terminal.add("q".bytes)
-  wait_for(terminal, edit screen, "Q to quit")
+  wait_for(terminal, edit screen, "Paused")
   terminal.add("q".bytes)
 
   // Read to the end, since it can't end while the terminal's buffer is full.
