@@ -23,7 +23,8 @@ pub fn show(app: App) {
     ui.label(verdict(stars), align: :center)
   })
 
-  ui.column(() => {
+  // The padding puts these under the stars, and in line with the keys below.
+  ui.column(padding: (14, 0), () => {
     reading("Time", [
       Run { text: "{dashboard.clock(ticks)}, for {score.time_points(ticks)} points" },
     ])

@@ -66,9 +66,15 @@ fn show_trip(app: App) {
   })
 }
 
+// A dialog is as wide as the road and the dashboard together. A narrower one would leave the ends
+// of the dashboard's lines beside it, which read as false figures.
+fn dialog(name: Str, title: Str, children: fn()) {
+  ui.dialog(name, title, width: :fixed(min_columns), gap: 1, children)
+}
+
 fn show_briefing(edit app: App) {
   title = if app.has_begun { "Paused" } else { "Make Way Six Lanes" }
-  ui.dialog("briefing", title, width: :fixed(64), gap: 1, () => {
+  dialog("briefing", title, () => {
     briefing.show()
     if is_pressed(:enter) or is_pressed(:char('p')) { app.resume() }
     if is_pressed(:char('r')) { app.retry() }
@@ -78,7 +84,7 @@ fn show_briefing(edit app: App) {
 
 // No driving key closes this, so a player who's still pressing them doesn't miss it.
 fn show_results(edit app: App) {
-  ui.dialog("results", "At the hospital", gap: 1, () => {
+  dialog("results", "At the hospital", () => {
     results.show(app)
     if is_pressed(:char('r')) { app.retry() }
     if is_pressed(:char('n')) { app.next_jam() }

@@ -493,3 +493,75 @@ test "a change of lane just after a tick doesn't draw the ambulance over a car" 
   var game = Game.narrow(2545, 22)
   game.watch_road(seed: 2545, ticks: 100)
 }
+
+const help = "Six lanes of cars stand between your ambulance and the hospital. "
+  + "Get there soon, and don't shake the passenger. "
+  + "← → Change lanes. It jolts at speed. "
+  + "↑ ↓ Speed up, or brake. Slow to a crawl behind a car. "
+  + "A W D Aim the siren left, ahead or right. "
+  + "Space Sound it. It takes two seconds to recharge. "
+  + "Drivers in the beam edge away, and a blocked one asks a neighbor. "
+  + "Cells in · green · would open if you called now, and those in x red x wouldn't. "
+  + "Until the siren is ready, both marks are · gray x. "
+  + "A driver who has • pulled over • won't budge for three seconds, so a hasty call packs a wall. "
+  + "Enter to drive · R to start over · Q to quit"
+
+// Returns the words of the dialog, from its title on. It has to have all of its border, and each
+// line of the screen has to show either nothing but the dialog, or all that it would without one.
+fn Game.read_dialog(edit self, size: (Int, Int)) -> Text {
+  @resize(size)
+  var session = ui.Session.new(size)
+  behind = session.render((edit provider) => with ui.View = edit provider { show_trip(@app) })
+  var edges = "", words = List<Text>()
+  for row, line in @screen().lines() {
+    if line == behind.text().lines()[row] { continue }
+    [left_edge, .., right_edge] = line.trim().char_list() else panic("row {row} was blanked")
+    edges.add("{left_edge}{right_edge}")
+    inside = line.replace("─", "").trim().trim_prefix("{left_edge}").trim_suffix("{right_edge}")
+    for word in inside.words() { words.push(word) }
+  }
+
+  expect edges == "╭╮" + "││".repeat(edges.count("││")) + "╰╯"
+  words.join(" ")
+}
+
+const usual_sizes: [(Int, Int); 3] = [(75, 22), (80, 24), (120, 40)]
+
+test "the briefing and a pause show all their text, and cover no line of the dashboard in part" {
+  var game = Game.at_briefing(7)
+  for size in usual_sizes { expect game.read_dialog(size) == "Make Way Six Lanes {help}" }
+
+  // A swerve adds the passenger's complaint to the dashboard.
+  game.press("{enter}{up}")
+  game.wait(10)
+  game.press("{left}p")
+  expect game.app.trip.jolts > 0
+  for size in usual_sizes { expect game.read_dialog(size) == "Paused {help}" }
+}
+
+test "the results show all their text, and cover no line of the dashboard in part" {
+  set_time_limit(120s)
+  var game = Game(7)
+  game.arrive()
+  best = game.app.trip.points()
+  game.press("r")
+  game.arrive(uses_siren: false)
+  (time, points) = (dashboard.clock(game.app.trip.traffic.now), game.app.trip.points())
+  for size in usual_sizes {
+    expect game.read_dialog(size)
+      == "At the hospital ☆ ☆ ☆ ☆ The passenger could have walked. "
+        + "Time {time}, for {points} points Ride × 100% Score {points} your best is {best} "
+        + "R to retry · N for the next jam · Q to quit"
+  }
+}
+
+type Width = Int where 75 <= it <= 200
+
+test "at any size, the briefing covers whole lines of the dashboard" (
+  width: Width,
+  height: Height,
+) {
+  set_time_limit(120s)
+  var game = Game.at_briefing(7)
+  expect game.read_dialog((width, height)) == "Make Way Six Lanes {help}"
+}
