@@ -1,6 +1,6 @@
 // How to play. It's shown before the first trip, and whenever the game is paused.
 import extra/term_ui as ui
-import extra/tui { Run }
+import extra/tui { Run, Style }
 import ./dashboard { bad, good, signal, strong }
 import ./scene
 
@@ -29,5 +29,20 @@ pub fn show() {
     Run { text: " won't budge for three seconds, so a hasty call packs a wall." },
   ])
 
+  show_truck()
   ui.label("Enter to drive · R to start over · Q to quit", style: strong, align: :center)
+}
+
+// The truck is drawn as it is on the road.
+fn show_truck() {
+  ui.column(() => {
+    ui.styled_text([
+      Run { text: scene.truck_front, style: scene.truck_style },
+      Run { text: "  This is a truck. It's too long to edge aside." },
+    ])
+    ui.styled_text([
+      Run { text: scene.truck_back, style: Style { ..scene.truck_style, reverse: true } },
+      Run { text: "  Wherever you aim, a truck only pulls forward." },
+    ])
+  })
 }

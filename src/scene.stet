@@ -27,6 +27,11 @@ pub const unlit_beam = Style { color: :numbered(250), background: :numbered(237)
 
 const car_paints: [u8; 7] = [74, 110, 140, 173, 180, 73, 175]
 
+const truck_paint: u8 = 250
+pub const truck_front = "▆▆▆"
+pub const truck_back = "≡≡≡"
+pub const truck_style = Style { color: :numbered(truck_paint), background: asphalt }
+
 type Scene {
   trip: read Trip,
   road_before: read Road,
@@ -147,7 +152,7 @@ fn Scene.draw_car(self, edit frame: Frame, car: Car) {
   is_pulled_over = traffic.is_pulled_over(car)
   (front, back, paint) = match traffic.drivers[car].body {
     :car => ("▅▆▅", "╭─╮", car_paints[car % car_paints.size])
-    :truck => ("▆▆▆", "≡≡≡", u8(250))
+    :truck => (truck_front, truck_back, truck_paint)
   }
 
   color: Color = :numbered(if is_pulled_over { 241 } else { paint })

@@ -1,6 +1,6 @@
 // A Session runs the view with no terminal.
 import random
-import extra/tui { Frame }
+import extra/tui { Frame, Style }
 import ./road { Road }
 import ./sight { Sight, vehicles_on }
 
@@ -504,6 +504,8 @@ const help = "Six lanes of cars stand between your ambulance and the hospital. "
   + "Cells in · green · would open if you called now, and those in x red x wouldn't. "
   + "Until the siren is ready, both marks are · gray x. "
   + "A driver who has • pulled over • won't budge for three seconds, so a hasty call packs a wall. "
+  + "▆▆▆ This is a truck. It's too long to edge aside. "
+  + "≡≡≡ Wherever you aim, a truck only pulls forward. "
   + "Enter to drive · R to start over · Q to quit"
 
 // Returns the words of the dialog, from its title on. It has to have all of its border, and each
@@ -537,6 +539,26 @@ test "the briefing and a pause show all their text, and cover no line of the das
   game.press("{left}p")
   expect game.app.trip.jolts > 0
   for size in usual_sizes { expect game.read_dialog(size) == "Paused {help}" }
+}
+
+// Returns the style of the first run that has this text.
+fn Game.style_of(edit self, text: Str) -> Style {
+  runs = @frame().runs().flat_map(line => line.filter(run => run.text.contains(text)))
+  runs[0].style
+}
+
+test "the briefing draws a truck and the gray marks in the colors that they have on the road" {
+  // At this size, the briefing covers every truck on the road.
+  var game = Game.at_briefing(7)
+  expect game.screen().count("▆▆▆") == 1 and game.screen().count("≡≡≡") == 1
+  shown = [game.style_of("▆▆▆"), game.style_of("≡≡≡"), game.style_of("· gray x")]
+
+  game.resize((120, 40))
+  game.press(enter)
+  game.wait(10)
+  game.press("d ")
+  game.wait(19)
+  expect shown == [game.style_of("▆▆▆"), game.style_of("≡≡≡"), game.style_of("x")]
 }
 
 test "the results show all their text, and cover no line of the dashboard in part" {
