@@ -1,6 +1,6 @@
 // A sitting at the game. This module knows nothing about the screen.
 import ./jam
-import ./road { Road, is_within_a_step }
+import ./road { Cell, Road, is_within_a_step }
 import ./trip { Command, Trip }
 
 pub type App {
@@ -61,6 +61,13 @@ pub fn App.resume(edit self) {
 pub fn App.obey(edit self, command: Command) {
   // A pause can't be used to steer or to call for free.
   claim if old @is_paused { identical(self, old self) }
+
+  // At any other time, steering toward a free cell works.
+  claim every cell: Cell {
+    if not old @is_paused and (old @trip).steers_into(command, cell) {
+      @trip.traffic.road.ambulance == cell
+    }
+  }
 
   if @is_paused { return }
   lane = @trip.traffic.road.ambulance.lane

@@ -64,6 +64,17 @@ pub fn Traffic.add(edit self, cell: Cell, body: Body) {
 pub fn Traffic.move_ambulance(edit self, direction: Direction) -> Bool {
   claim @road.cars == old @road.cars
 
+  // The ambulance doesn't queue, so a request for the cell makes no difference.
+  claim result == any cell: Cell {
+    leads_to(old @road.ambulance, direction, cell) and not @road.cars.has(cell)
+  }
+
+  claim if result {
+    leads_to(old @road.ambulance, direction, @road.ambulance)
+  } else {
+    @road.ambulance == old @road.ambulance
+  }
+
   @road.move_ambulance(direction)
 }
 

@@ -1,7 +1,7 @@
 // One run to the hospital: the player's commands, and what each tick does.
 import ./ambulance { Ambulance, Jolt, dead_stop_cost, swerve_cost }
 import ./jam { hospital_row }
-import ./road { Direction, is_within_a_step, leads_to }
+import ./road { Cell, Direction, is_within_a_step, leads_to }
 import ./score
 import ./siren
 import ./traffic { Ticks, Traffic }
@@ -94,6 +94,11 @@ pub fn Trip.obey(edit self, command: Command) {
     or (command is :steer(side)
       and leads_to(old @traffic.road.ambulance, side, @traffic.road.ambulance))
 
+  // Steering toward a free cell always works, whatever the speed, gear, aim or charge.
+  claim every cell: Cell {
+    if (old self).steers_into(command, cell) { @traffic.road.ambulance == cell }
+  }
+
   // The siren sounds when it's ready and at no other time. Wherever it's aimed, it has to recharge.
   claim if command is :call and (old self).can_call() {
     @last_call_at == @traffic.now
@@ -152,6 +157,14 @@ pub fn Trip.tick(edit self) {
 // The siren takes two seconds to recharge.
 spec fn Trip.can_call(self) -> Bool {
   not @has_arrived() and if @last_call_at is some(at) { at + 20 <= @traffic.now } else { true }
+}
+
+// Says that this command steers toward that cell, and that no car is in it. A driver may want it.
+pub spec fn Trip.steers_into(self, command: Command, cell: Cell) -> Bool {
+  not @has_arrived()
+    and command is :steer(side)
+    and leads_to(@traffic.road.ambulance, side, cell)
+    and not @traffic.road.cars.has(cell)
 }
 
 spec fn Trip.is_behind_car(self) -> Bool {

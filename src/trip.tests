@@ -1,4 +1,4 @@
-import ./sketch { picture, standing }
+import ./sketch { ask, picture, standing }
 
 fn run_for(edit trip: Trip, ticks: Int) {
   for _ in 0..ticks { trip.tick() }
@@ -38,6 +38,14 @@ test "steering changes lane only into a gap, and only then jolts" {
   expect trip.traffic.road.ambulance.lane == 1 and trip.jolts == 0
   trip.obey(:steer(:right))
   expect trip.traffic.road.ambulance.lane == 2 and trip.jolts == 1
+}
+
+test "the ambulance can take a gap that a driver is waiting for" {
+  var traffic = standing(["..A...", "...T.."])
+  ask(edit traffic, 3, 0, :ahead)
+  var trip = Trip.new(traffic)
+  trip.obey(:steer(:right))
+  expect picture(trip.traffic, 2) == ["...A..", "...T.."]
 }
 
 test "hard braking, swerves and dead stops add up, and all come off the score" {

@@ -2,7 +2,7 @@
 import random
 import extra/tui { Frame, Style }
 import ./road { Road }
-import ./sight { Sight, vehicles_on }
+import ./sight { Sight, Vehicle, vehicles_on }
 
 const enter = "\r"
 const up = "\x1b[A"
@@ -70,6 +70,50 @@ test "the arrows steer, speed up and brake" {
   var game = Game()
   game.press("{left}{left}{left}{right}{up}{up}{down}")
   expect game.app.trip.traffic.road.ambulance.lane == 1 and game.app.trip.ambulance.gear == :cruise
+}
+
+test "steering works while the siren recharges" {
+  var game = Game(7)
+  game.wait(10)
+  game.press("d ")
+  game.wait(9)
+  expect game.screen().contains("wait") and game.app.trip.traffic.road.ambulance.lane == 2
+  game.press(right)
+  expect game.app.trip.traffic.road.ambulance.lane == 3 and game.screen().contains("100%")
+  expect Sight(game.road()).vehicles().has(Vehicle { up: 0, across: 6, kind: :ambulance })
+}
+
+// Presses an arrow, which has to move the ambulance just if there's a free cell that way.
+fn Game.expect_steering(edit self, arrow: Str) {
+  road = copy @app.trip.traffic.road
+  (from, row) = (road.ambulance.lane, road.ambulance.row)
+  to = if arrow == left { from - 1 } else { from + 1 }
+  is_free = 0 <= to < 6 and not road.cars.any(cell => cell.lane == to and cell.row == row)
+  @press(arrow)
+  expect @app.trip.traffic.road.ambulance.lane == if is_free { to } else { from }
+}
+
+// The claims about steering stop at App.obey, so this test and the next cover the keys.
+test "the arrows steer into any free cell, at any speed, gear, aim and charge" {
+  set_time_limit(120s)
+  var game = Game(7)
+  game.press(each(down, "", up, "{up}{up}") + each("a", "w", "d") + each("", " "))
+  for ticks in [0, 1, 4, 10] {
+    game.wait(ticks)
+    for arrow in [left, left, left] + List.filled(6, right) + [left, left, left] {
+      game.expect_steering(arrow)
+    }
+  }
+}
+
+test "in random play, an arrow moves the ambulance just when that cell is free" (number: u32) {
+  set_time_limit(120s)
+  var game = Game(number), rng = random.new(number)
+  for _ in 0..40 {
+    game.press(every_key[rng.below(8)])
+    game.wait(rng.below(4))
+    game.expect_steering(if rng.below(2) == 0 { left } else { right })
+  }
 }
 
 test "A, W and D aim the siren, in either case" {
