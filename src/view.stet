@@ -97,6 +97,16 @@ fn drive(edit app: App) {
   claim ui.quit never called
   claim App.retry never called and App.next_jam never called
 
+  // The steering keys are always listened for, and a press is always passed on.
+  claim is_pressed(:left) called and is_pressed(:right) called
+  claim after is_pressed(key) returned true {
+    if key is :left { App.obey(_, :steer(:left)) called }
+  }
+
+  claim after is_pressed(key) returned true {
+    if key is :right { App.obey(_, :steer(:right)) called }
+  }
+
   for (key, command) in driving_keys {
     if is_pressed(key) { app.obey(command) }
   }
