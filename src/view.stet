@@ -96,6 +96,7 @@ fn drive(edit app: App) {
   // No slip of a finger can throw the trip away.
   claim ui.quit never called
   claim App.retry never called and App.next_jam never called
+  claim app.trip.traffic.now >= old app.trip.traffic.now
 
   // The steering keys are always listened for, and a press is always passed on.
   claim is_pressed(:left) called and is_pressed(:right) called
