@@ -1,5 +1,9 @@
 # Notes
 
+## Open questions
+- Do a late trip's stars go by the points that it earns, or by its points before they're halved? For
+  now it's those that it earns, so the stars agree with the score that's shown under them.
+
 ## Rules that must always hold
 1. No two vehicles ever share a cell, and none leaves the six lanes.
 2. Cars never vanish to make room, and none appears during a run.
@@ -7,15 +11,20 @@
 4. When drivers want the same gap, it goes to the one who was asked first.
 5. A blocked driver passes the request to the neighbor who is in the way.
 6. Arriving sooner, or with a smoother ride, never scores less.
-7. The hospital can always be reached, however badly the siren was used.
+7. The hospital can always be reached, however badly the siren was used and however late the trip is.
 8. While driving, one press of a letter, an arrow or Space never quits the game or restarts the trip.
 9. The beam shows green or red only when the siren is ready.
 10. While driving, steering toward a free cell always moves the ambulance there, whatever its speed,
     gear, aim or charge.
+11. Arriving sooner or more smoothly on any trip, with the others driven the same, never lowers a
+    shift's total.
+12. A saved record is lost only by being beaten, even if the game is killed while saving, or two games
+    finish together.
 
 ## Other rules
 - The hospital is 120 cells away, shown as 600 m, and reaching its row in any lane ends the trip.
-- A trip can't be lost. A bad one just scores badly, and the wait in rule 7 needs no bound.
+- A trip can't be lost. A bad one just scores badly, or ends its shift at the hospital, and the wait
+  in rule 7 needs no bound.
 - Every row of a jam starts with one to three gaps, and there are fewer toward the hospital.
 - Each lane creeps forward a cell every 3 to 6 seconds. Drivers behind the ambulance hold back.
 - Aimed left or right, the siren reaches eight rows ahead in the next lane on that side, whose drivers
@@ -41,12 +50,21 @@
   tenth of a second that the speed is more than a gear too high. Smoothness is 100 / (100 + jolts).
 - Those costs go by the real speed and not the gear: over 20 km/h is a cruise, and over 40 a rush.
 - The four stars take 250, 400, 600 and 800 points.
-- The best score is kept only while you retry one jam. Nothing is saved.
+- The best score of a single trip is kept only while you retry one jam. A shift's trips have none.
 - A vehicle that moved in the last tenth of a second is drawn halfway. Changing lanes ends that.
 - A terminal that's too small pauses the trip.
-- Q pauses while driving, as P does. It quits at once at the briefing, in a pause, at the results and
-  in a terminal that's too small.
+- Q pauses while driving, as P does. It quits at once at a briefing, in a pause, at the results, at a
+  shift's summary and in a terminal that's too small.
 - The opening briefing has the game's title. Once driving has begun, a pause is titled "Paused",
   whatever caused it, and has the same help and keys. The help explains gray marks and trucks.
-- The briefing, a pause and the results fit whole at 75 by 22. Beside them, each line of the
-  dashboard is either whole or not shown.
+- The briefings, a pause, the results and the summary fit whole at 75 by 22. Beside them, each line
+  of the dashboard is either whole or not shown.
+- At a shift's briefing, P drives as Enter does, and R does nothing. In a pause, at the results and at
+  the summary, R drives the shift's first trip at once, with no briefing.
+- N at a summary opens shift N+4, even if the shift ended early.
+- The records are read each time a shift's briefing opens, and again as the shift is saved, so they
+  include those of other games. A briefing says so if they can't be read.
+- A shift that isn't saved isn't listed or marked among the records, and isn't saved later.
+- A save waits up to 10 s for another game's, and then gives up. It makes no missing folder.
+- A records file counts as damaged if it isn't a list of records that keeps their rules. An edit that
+  leaves such a list, as by changing a digit, isn't noticed.
