@@ -25,6 +25,19 @@ pub type Bump = hard_braking | swerve | emergency_stop
 // What the passenger feels. The size is in points, which count against the ride.
 pub data Jolt { bump: Bump, size: Size }
 
+// What a trip's jolts add up to, for each kind of bump.
+pub data Jolts { swerves: Size = 0, hard_braking: Size = 0, dead_stops: Size = 0 }
+
+pub fn Jolts.total(self) -> Size { @swerves + @hard_braking + @dead_stops }
+
+pub fn Jolts.add(edit self, jolt: Jolt) {
+  match jolt.bump {
+    :swerve => @swerves += jolt.size
+    :hard_braking => @hard_braking += jolt.size
+    :emergency_stop => @dead_stops += jolt.size
+  }
+}
+
 // Nothing jolts the passenger at a crawl.
 table jolt_size(bump: Bump, gear: Gear) -> Size {
   _               | :stop or :crawl => 0

@@ -26,7 +26,7 @@ pub type App {
   claim every method except [retry, next_jam] {
     is_within_a_step(old @trip.traffic.road.cars, @trip.traffic.road.cars)
       and @trip.traffic.now >= old @trip.traffic.now
-      and @trip.jolts >= old @trip.jolts
+      and @trip.jolts.total() >= (old @trip.jolts).total()
   }
 
 pub fn App.new(jam_number: jam.Number) -> App {

@@ -107,7 +107,7 @@ table complaint(bump: Bump) -> Str {
 }
 
 fn show_ride(trip: Trip) {
-  smoothness = score.smoothness(trip.jolts)
+  smoothness = score.smoothness(trip.jolts.total())
   if trip.last_felt is some(felt) and trip.traffic.now - felt.at < complaint_time {
     gauge("Ride", smoothness, 100, bad, "{smoothness}%")
     ui.label(complaint(felt.jolt.bump), style: bad)

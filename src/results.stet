@@ -1,6 +1,7 @@
 // How a trip went. It's shown once the ambulance has arrived.
 import extra/term_ui as ui
 import extra/tui { Run }
+import ./ambulance { Jolts }
 import ./app { App }
 import ./dashboard { faint, good, reading, signal, strong }
 import ./score { Stars, max_stars }
@@ -28,7 +29,8 @@ pub fn show(app: App) {
     reading("Time", [
       Run { text: "{dashboard.clock(ticks)}, for {score.time_points(ticks)} points" },
     ])
-    reading("Ride", [Run { text: "× {score.smoothness(app.trip.jolts)}%" }])
+    reading("Ride", [Run { text: "× {score.smoothness(app.trip.jolts.total())}%" }])
+    show_jolts(app.trip.jolts)
     reading("Score", [
       Run { text: "{points}", style: strong },
       comparison(points, app.score_to_beat),
@@ -36,6 +38,12 @@ pub fn show(app: App) {
   })
 
   ui.label("R to retry · N for the next jam · Q to quit", style: strong, align: :center)
+}
+
+fn show_jolts(jolts: Jolts) {
+  reading("Jolts", [Run { text: "{jolts.swerves} from swerves" }])
+  reading("", [Run { text: "{jolts.hard_braking} from hard braking" }])
+  reading("", [Run { text: "{jolts.dead_stops} from dead stops" }])
 }
 
 fn comparison(points: Size, score_to_beat: Size?) -> Run {

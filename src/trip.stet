@@ -1,5 +1,5 @@
 // One run to the hospital: the player's commands, and what each tick does.
-import ./ambulance { Ambulance, Jolt, dead_stop_cost, swerve_cost }
+import ./ambulance { Ambulance, Jolt, Jolts, dead_stop_cost, swerve_cost }
 import ./jam { hospital_row }
 import ./road { Cell, Direction, is_within_a_step, leads_to }
 import ./score
@@ -20,18 +20,20 @@ pub type Trip {
   pub readonly aim: Direction = :ahead,
   pub readonly last_call_at: Ticks? = none,
   pub readonly last_felt: Felt? = none,
-  pub readonly jolts: Size = 0,
+  pub readonly jolts: Jolts = Jolts {},
 }
   // Nothing that happens in a trip removes a car, adds one or makes one jump.
   claim every method { is_within_a_step(old @traffic.road.cars, @traffic.road.cars) }
   // No jolt is forgotten and no time is given back, and after arrival there's no more of either.
-  claim every method { @jolts >= old @jolts and @traffic.now >= old @traffic.now }
+  claim every method {
+    @jolts.total() >= (old @jolts).total() and @traffic.now >= old @traffic.now
+  }
   claim every method except [feel] {
     if (old self).has_arrived() { identical(self, old self) }
   }
 
 pub fn Trip.new(take traffic: Traffic) -> Trip {
-  claim result.jolts == 0
+  claim result.jolts == Jolts {}
 
   Trip { traffic }
 }
@@ -44,20 +46,22 @@ pub fn Trip.has_arrived(self) -> Bool {
 
 pub fn Trip.points(self) -> Size {
   // A minute earns 1,000 points, which are multiplied by the smoothness as a whole percentage.
-  claim result == (600_000 / max(@traffic.now, 1)) * (10_000 / (100 + @jolts)) / 100
+  claim result == (600_000 / max(@traffic.now, 1)) * (10_000 / (100 + @jolts.total())) / 100
 
-  score.points(@traffic.now, @jolts)
+  score.points(@traffic.now, @jolts.total())
 }
 
 pub proof fn better_trip_never_scores_less(better: Trip, worse: Trip) {
-  require better.traffic.now <= worse.traffic.now and better.jolts <= worse.jolts
+  require better.traffic.now <= worse.traffic.now and better.jolts.total() <= worse.jolts.total()
 
   claim better.points() >= worse.points()
 }
 
 // A trip with any jolt scores less than a smooth one that's no slower, if that scores at all.
 pub proof fn a_jolt_always_costs(smooth: Trip, rough: Trip) {
-  require smooth.traffic.now <= rough.traffic.now and smooth.jolts == 0 and rough.jolts > 0
+  require smooth.traffic.now <= rough.traffic.now
+    and smooth.jolts.total() == 0
+    and rough.jolts.total() > 0
 
   claim rough.points() < smooth.points() or smooth.points() == 0
 }
@@ -70,7 +74,7 @@ pub fn Trip.recharge_left(self) -> Int {
 
 fn Trip.feel(edit self, jolt: Jolt?) {
   felt = jolt else return
-  @jolts += felt.size
+  @jolts.add(felt)
   @last_felt = Felt { jolt: felt, at: @traffic.now }
 }
 
@@ -80,8 +84,10 @@ pub fn Trip.obey(edit self, command: Command) {
 
   // No key takes any time, and only a change of lane jolts the passenger.
   claim @traffic.now == old @traffic.now
-  claim @jolts
-    == old @jolts
+  claim @jolts.hard_braking == old @jolts.hard_braking
+    and @jolts.dead_stops == old @jolts.dead_stops
+  claim @jolts.swerves
+    == old @jolts.swerves
       + if @traffic.road.ambulance == old @traffic.road.ambulance {
         0
       } else {
@@ -123,9 +129,12 @@ pub fn Trip.obey(edit self, command: Command) {
 
 // The ambulance moves before the cars do. Once it has arrived, the clock stops.
 pub fn Trip.tick(edit self) {
-  // Every tick of the trip is counted, and so is every jolt in it.
+  // Every tick of the trip is counted, and so is every jolt in it, under its own kind.
   claim if not (old self).has_arrived() {
-    @traffic.now == old @traffic.now + 1 and @jolts == old @jolts + (old self).next_jolts()
+    @traffic.now == old @traffic.now + 1
+      and @jolts.swerves == old @jolts.swerves
+      and @jolts.hard_braking == old @jolts.hard_braking + (old @ambulance).braking_cost()
+      and @jolts.dead_stops == old @jolts.dead_stops + (old self).next_dead_stop_cost()
   }
 
   // The ambulance goes straight on, a cell at most, and never into one that held a car.
@@ -178,8 +187,6 @@ spec fn Trip.runs_up_on_car(self) -> Bool {
   not @has_arrived() and @ambulance.speed > 0 and @stops_dead()
 }
 
-// What the passenger feels in the next tick.
-spec fn Trip.next_jolts(self) -> Int {
-  @ambulance.braking_cost()
-    + if @stops_dead() { dead_stop_cost(@ambulance.next_speed()) } else { 0 }
+spec fn Trip.next_dead_stop_cost(self) -> Int {
+  if @stops_dead() { dead_stop_cost(@ambulance.next_speed()) } else { 0 }
 }

@@ -10,7 +10,7 @@ test "the ambulance sets off at a crawl, and stops gently behind a car" {
   var trip = Trip.new(standing(["..c...", "......", "......", "..A..."]))
   run_for(edit trip, 100)
   expect picture(trip.traffic, 4) == ["..c...", "..A...", "......", "......"]
-  expect trip.jolts == 0 and trip.ambulance.speed == 0
+  expect trip.jolts.total() == 0 and trip.ambulance.speed == 0
 }
 
 test "rushing at a car ends in an emergency stop, and moves neither into the other" {
@@ -19,7 +19,7 @@ test "rushing at a car ends in an emergency stop, and moves neither into the oth
   trip.obey(:speed_up)
   run_for(edit trip, 100)
   expect picture(trip.traffic, 11)[..2] == ["..c...", "..A..."]
-  expect trip.jolts == 15 and trip.last_felt?.jolt.bump == :emergency_stop
+  expect trip.jolts.total() == 15 and trip.last_felt?.jolt.bump == :emergency_stop
 }
 
 test "a gear that's picked while waiting behind a car is kept" {
@@ -27,7 +27,7 @@ test "a gear that's picked while waiting behind a car is kept" {
   run_for(edit trip, 20)
   trip.obey(:speed_up)
   run_for(edit trip, 20)
-  expect trip.ambulance.gear == :cruise and trip.ambulance.speed == 0 and trip.jolts == 0
+  expect trip.ambulance.gear == :cruise and trip.ambulance.speed == 0 and trip.jolts.total() == 0
 }
 
 test "steering changes lane only into a gap, and only then jolts" {
@@ -35,9 +35,9 @@ test "steering changes lane only into a gap, and only then jolts" {
   trip.obey(:speed_up)
   run_for(edit trip, 10)
   trip.obey(:steer(:left))
-  expect trip.traffic.road.ambulance.lane == 1 and trip.jolts == 0
+  expect trip.traffic.road.ambulance.lane == 1 and trip.jolts.total() == 0
   trip.obey(:steer(:right))
-  expect trip.traffic.road.ambulance.lane == 2 and trip.jolts == 1
+  expect trip.traffic.road.ambulance.lane == 2 and trip.jolts.total() == 1
 }
 
 test "the ambulance can take a gap that a driver is waiting for" {
@@ -54,16 +54,16 @@ test "hard braking, swerves and dead stops add up, and all come off the score" {
   trip.obey(:speed_up)
   run_for(edit trip, 15)
   trip.obey(:steer(:left))
-  expect trip.jolts == 4
+  expect trip.jolts.total() == 4
   trip.obey(:brake)
   trip.obey(:brake)
   run_for(edit trip, 2)
-  expect trip.jolts == 6 and trip.last_felt?.jolt.bump == :hard_braking
+  expect trip.jolts.total() == 6 and trip.last_felt?.jolt.bump == :hard_braking
   trip.obey(:speed_up)
   trip.obey(:steer(:left))
-  expect trip.jolts == 7
+  expect trip.jolts.total() == 7
   run_for(edit trip, 283)
-  expect trip.jolts == 13
+  expect trip.jolts == Jolts { swerves: 5, hard_braking: 2, dead_stops: 6 }
 
   // Half a minute earns 2,000 points, and 100 / 113 is 88%.
   expect trip.points() == 1760

@@ -190,7 +190,7 @@ test "the passenger complains of a jolt for a while, and the ride's mark stays d
   var game = Game()
   expect game.screen().contains("100%")
   game.press("{up}{up}")
-  while game.app.trip.jolts == 0 { game.wait(1) }
+  while game.app.trip.jolts.total() == 0 { game.wait(1) }
   expect game.screen().contains("OUCH!") and game.screen().contains("86%")
   game.wait(20)
   expect not game.screen().contains("OUCH!") and game.screen().contains("86%")
@@ -209,7 +209,7 @@ test "after running up on a car gently in a high gear, the ambulance sets off at
 
   // It follows the car as that creeps on, and doesn't run into it again at speed.
   game.wait(40)
-  expect game.app.trip.traffic.road.ambulance.row > 6 and game.app.trip.jolts == 0
+  expect game.app.trip.traffic.road.ambulance.row > 6 and game.app.trip.jolts.total() == 0
 }
 
 test "the gauges fill with the distance, the siren's charge and the ride" {
@@ -420,13 +420,13 @@ test "the results of a rough trip show what its jolts cost" {
   (number, interval, stars) = each((1, 25, 0), (3, 300, 0), (4, 300, 1))
   var game = Game.narrow(u32(number), 24)
   game.arrive_roughly(interval)
-  (ticks, jolts) = (game.app.trip.traffic.now, game.app.trip.jolts)
+  (ticks, jolts) = (game.app.trip.traffic.now, game.app.trip.jolts.total())
   (time_points, ride) = (600_000 / ticks, 10_000 / (100 + jolts))
   points = time_points * ride / 100
   screen = game.screen()
   expect ride < 100 and screen.contains("Ride     × {ride}% ")
   expect screen.contains("Time     {dashboard.clock(ticks)}, for {time_points} points")
-  expect screen.contains("Score    {points} ")
+  expect screen.contains("Score    {points} ") and screen.contains(" {jolts} from dead stops")
   expect screen.count("★") == stars and screen.count("☆") == 4 - stars
   expect screen.contains(if stars == 0 { "could have walked" } else { "got there in the end" })
 }
@@ -582,7 +582,7 @@ test "the briefing and a pause show all their text, and cover no line of the das
   game.press("{enter}{up}")
   game.wait(10)
   game.press("{left}p")
-  expect game.app.trip.jolts > 0
+  expect game.app.trip.jolts.total() > 0
   for size in usual_sizes { expect game.read_dialog(size) == "Paused {help}" }
 }
 
@@ -617,7 +617,9 @@ test "the results show all their text, and cover no line of the dashboard in par
   for size in usual_sizes {
     expect game.read_dialog(size)
       == "At the hospital ☆ ☆ ☆ ☆ The passenger could have walked. "
-        + "Time {time}, for {points} points Ride × 100% Score {points} your best is {best} "
+        + "Time {time}, for {points} points Ride × 100% "
+        + "Jolts 0 from swerves 0 from hard braking 0 from dead stops "
+        + "Score {points} your best is {best} "
         + "R to retry · N for the next jam · Q to quit"
   }
 }
