@@ -77,6 +77,23 @@ pub fn finish(edit trip: Trip, player: Player) {
   }
 }
 
+// A drive along `road_with_one_car`, with the ticks to wait after each command. It has two swerves
+// at a cruise, three ticks of hard braking and a dead stop from a rush.
+pub const jolt_each_way: List<(Command, Int)> = [
+  (:speed_up, 10),
+  (:steer(:left), 1),
+  (:steer(:right), 1),
+  (:speed_up, 5),
+  (:brake, 0),
+  (:brake, 0),
+  (:brake, 3),
+  (:speed_up, 0),
+  (:speed_up, 0),
+  (:speed_up, 100),
+  (:steer(:left), 0),
+  (:speed_up, 400),
+]
+
 fn points_of(player: Player, number: jam.Number) -> Int {
   var trip = Trip.new(jam.generate(number))
   finish(edit trip, player)

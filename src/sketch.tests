@@ -30,6 +30,11 @@ pub fn creeping(rows: [Str], pace: Pace) -> Traffic {
 
 pub fn standing(rows: [Str]) -> Traffic { creeping(rows, standstill) }
 
+// The car stands thirty rows ahead of the ambulance, and can be passed on either side.
+pub fn road_with_one_car() -> Traffic {
+  standing(["..c..."] + List<Str>.filled(29, "......") + ["..A..."])
+}
+
 fn mark_at(traffic: Traffic, cell: Cell) -> Str {
   if cell == traffic.road.ambulance { return "A" }
   car = traffic.road.car_at(cell) else return "."

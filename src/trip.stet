@@ -12,14 +12,19 @@ pub type Side = Direction where it is not :ahead
 
 pub type Command = steer(Side) | speed_up | brake | aim(Direction) | call
 
+// How many times each jolt counts.
+pub type Weight = Int where 0 <= it <= 5
+
 pub data Felt { jolt: Jolt, at: Ticks }
 
 pub type Trip {
   pub readonly traffic: Traffic,
+  pub readonly jolt_weight: Weight,
   pub readonly ambulance: Ambulance = Ambulance.new(),
   pub readonly aim: Direction = :ahead,
   pub readonly last_call_at: Ticks? = none,
   pub readonly last_felt: Felt? = none,
+  // These are as the passenger counts them.
   pub readonly jolts: Jolts = Jolts {},
 }
   // Nothing that happens in a trip removes a car, adds one or makes one jump.
@@ -31,11 +36,14 @@ pub type Trip {
   claim every method except [feel] {
     if (old self).has_arrived() { identical(self, old self) }
   }
+  claim every method { @jolt_weight == old @jolt_weight }
+  // A passenger who counts no jolts has nothing to complain of.
+  claim if @jolt_weight == 0 { @last_felt is none and @jolts == Jolts {} }
 
-pub fn Trip.new(take traffic: Traffic) -> Trip {
+pub fn Trip.new(take traffic: Traffic, jolt_weight: Weight = 1) -> Trip {
   claim result.jolts == Jolts {}
 
-  Trip { traffic }
+  Trip { traffic, jolt_weight }
 }
 
 pub fn Trip.has_arrived(self) -> Bool {
@@ -73,7 +81,9 @@ pub fn Trip.recharge_left(self) -> Int {
 }
 
 fn Trip.feel(edit self, jolt: Jolt?) {
-  felt = jolt else return
+  Jolt { bump, size } = jolt else return
+  if @jolt_weight == 0 { return }
+  felt = Jolt { bump, size: size * @jolt_weight }
   @jolts.add(felt)
   @last_felt = Felt { jolt: felt, at: @traffic.now }
 }
@@ -91,7 +101,7 @@ pub fn Trip.obey(edit self, command: Command) {
       + if @traffic.road.ambulance == old @traffic.road.ambulance {
         0
       } else {
-        swerve_cost(old @ambulance.speed)
+        @jolt_weight * swerve_cost(old @ambulance.speed)
       }
 
   // No key gains any ground, and only steering moves the ambulance, a lane in that direction.
@@ -133,8 +143,10 @@ pub fn Trip.tick(edit self) {
   claim if not (old self).has_arrived() {
     @traffic.now == old @traffic.now + 1
       and @jolts.swerves == old @jolts.swerves
-      and @jolts.hard_braking == old @jolts.hard_braking + (old @ambulance).braking_cost()
-      and @jolts.dead_stops == old @jolts.dead_stops + (old self).next_dead_stop_cost()
+      and @jolts.hard_braking
+        == old @jolts.hard_braking + @jolt_weight * (old @ambulance).braking_cost()
+      and @jolts.dead_stops
+        == old @jolts.dead_stops + @jolt_weight * (old self).next_dead_stop_cost()
   }
 
   // The ambulance goes straight on, a cell at most, and never into one that held a car.

@@ -1,4 +1,5 @@
-import ./sketch { ask, picture, standing }
+import ./players { jolt_each_way }
+import ./sketch { ask, picture, road_with_one_car, standing }
 
 fn run_for(edit trip: Trip, ticks: Int) {
   for _ in 0..ticks { trip.tick() }
@@ -67,6 +68,25 @@ test "hard braking, swerves and dead stops add up, and all come off the score" {
 
   // Half a minute earns 2,000 points, and 100 / 113 is 88%.
   expect trip.points() == 1760
+}
+
+test "a passenger counts each jolt a number of times, and the driving is the same for all" {
+  (weight, jolts) = each(
+    (Weight(1), Jolts { swerves: 2, hard_braking: 3, dead_stops: 15 }),
+    (Weight(5), Jolts { swerves: 10, hard_braking: 15, dead_stops: 75 }),
+    (Weight(0), Jolts {}),
+  )
+
+  var trip = Trip.new(road_with_one_car(), weight), plain = Trip.new(road_with_one_car())
+  for (command, ticks) in jolt_each_way {
+    trip.obey(command)
+    plain.obey(command)
+    run_for(edit trip, ticks)
+    run_for(edit plain, ticks)
+    expect trip.traffic == plain.traffic and trip.ambulance == plain.ambulance
+  }
+
+  expect trip.has_arrived() and trip.jolts == jolts and (trip.last_felt is none) == (weight == 0)
 }
 
 test "the siren needs two seconds between calls" {
