@@ -94,6 +94,22 @@ pub const jolt_each_way: List<(Command, Int)> = [
   (:speed_up, 400),
 ]
 
+// Drives a new trip along an empty road, to arrive at this tick. It stands still at first, and then
+// cruises for 48.5 s, where each swerve is one jolt.
+pub fn arrive_at(edit trip: Trip, ticks: Int, swerves: Int) {
+  trip.obey(:brake)
+  for _ in 0..ticks - 485 { trip.tick() }
+  trip.obey(:speed_up)
+  trip.obey(:speed_up)
+  for _ in 0..10 { trip.tick() }
+  for swerve in 0..swerves {
+    trip.obey(:steer(if swerve % 2 == 0 { :left } else { :right }))
+  }
+
+  finish(edit trip, :idle)
+  expect trip.traffic.now == ticks
+}
+
 fn points_of(player: Player, number: jam.Number) -> Int {
   var trip = Trip.new(jam.generate(number))
   finish(edit trip, player)

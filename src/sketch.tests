@@ -30,6 +30,8 @@ pub fn creeping(rows: [Str], pace: Pace) -> Traffic {
 
 pub fn standing(rows: [Str]) -> Traffic { creeping(rows, standstill) }
 
+pub fn empty_road() -> Traffic { standing(["..A..."]) }
+
 // The car stands thirty rows ahead of the ambulance, and can be passed on either side.
 pub fn road_with_one_car() -> Traffic {
   standing(["..c..."] + List<Str>.filled(29, "......") + ["..A..."])
