@@ -1,6 +1,7 @@
 // A sitting at the game. This module knows nothing about the screen.
 import ./jam
 import ./road { Cell, Road, is_within_a_step }
+import ./shift { Shift }
 import ./trip { Command, Trip }
 
 pub type App {
@@ -14,16 +15,24 @@ pub type App {
   pub readonly has_begun: Bool = false,
   // The best score of the earlier trips through this jam.
   pub readonly score_to_beat: Size? = none,
+  // This is none for a single trip.
+  pub readonly shift: Shift? = none,
 }
+  // A trip goes through the shift's jam, and counts jolts as its passenger does.
+  claim if @shift is some(current) {
+    @jam_number == current.jam_number() and @trip.jolt_weight == current.passenger().jolt_weight
+  } else {
+    @trip.jolt_weight == 1
+  }
   // The screen is given the same cars twice, a step apart at most.
   claim is_within_a_step(@road_before.cars, @trip.traffic.road.cars)
   // Nothing is left between two cells in a pause.
   claim if @is_paused { identical(@road_before, @trip.traffic.road) }
-  // Driving has begun once the game has been out of its pause, and nothing undoes that.
+  // Driving has begun once the game has been out of its pause, and only a new shift undoes that.
   claim @is_paused or @has_begun
-  claim every method { @has_begun == (old @has_begun or not @is_paused) }
-  // Only starting over changes the number of cars, or takes back time or jolts.
-  claim every method except [retry, next_jam] {
+  claim every method except [open_shift] { @has_begun == (old @has_begun or not @is_paused) }
+  // Only starting a trip changes the number of cars, or takes back time or jolts.
+  claim every method except [retry, next_jam, open_shift] {
     is_within_a_step(old @trip.traffic.road.cars, @trip.traffic.road.cars)
       and @trip.traffic.now >= old @trip.traffic.now
       and @trip.jolts.total() >= (old @trip.jolts).total()
@@ -34,17 +43,42 @@ pub fn App.new(jam_number: jam.Number) -> App {
   App { jam_number, road_before: traffic.road, trip: Trip.new(traffic) }
 }
 
-// Starts the same jam again. A trip that was given up has no score.
+fn App.in_shift(take current: Shift) -> App {
+  traffic = jam.generate(current.jam_number())
+  App {
+    jam_number: current.jam_number(),
+    road_before: traffic.road,
+    trip: Trip.new(traffic, current.passenger().jolt_weight),
+    shift: current,
+  }
+}
+
+// Goes to the shift's briefing.
+pub fn App.open_shift(edit self, number: shift.Number) { self = App.in_shift(Shift.new(number)) }
+
+// Starts the same jam again, or the whole shift. A trip that was given up has no score.
 pub fn App.retry(edit self) {
-  var score_to_beat = @score_to_beat
-  if @trip.has_arrived() { score_to_beat = max(@trip.points(), score_to_beat else 0) }
-  self = App { ..App.new(@jam_number), score_to_beat }
+  if @shift is some(current) {
+    @open_shift(current.number)
+  } else {
+    var score_to_beat = @score_to_beat
+    if @trip.has_arrived() { score_to_beat = max(@trip.points(), score_to_beat else 0) }
+    self = App { ..App.new(@jam_number), score_to_beat }
+  }
+
   @resume()
 }
 
-// After the last jam comes jam 0.
+// After the last jam comes jam 0. A shift goes on only from the hospital, and only if it isn't
+// over.
 pub fn App.next_jam(edit self) {
-  self = App.new(@jam_number +% 1)
+  if @shift is some(current) {
+    if not @trip.has_arrived() { return }
+    self = App.in_shift(current.after(@trip) else return)
+  } else {
+    self = App.new(@jam_number +% 1)
+  }
+
   @resume()
 }
 

@@ -1,10 +1,11 @@
 // How to play. It's shown before the first trip, and whenever the game is paused.
 import extra/term_ui as ui
 import extra/tui { Run, Style }
+import ./app { App }
 import ./dashboard { bad, good, signal, strong }
 import ./scene
 
-pub fn show() {
+pub fn show(app: App) {
   ui.text(
     "Six lanes of cars stand between your ambulance and the hospital. "
       + "Get there soon, and don't shake the passenger."
@@ -30,7 +31,15 @@ pub fn show() {
   ])
 
   show_truck()
-  ui.label("Enter to drive · R to start over · Q to quit", style: strong, align: :center)
+  ui.label(keys(app), style: strong, align: :center)
+}
+
+fn keys(app: App) -> Str {
+  if app.shift is not none {
+    return "Enter to drive · R to start the shift over · Q to quit"
+  }
+
+  "Enter to drive · R to start over · Q to quit"
 }
 
 // The truck is drawn as it is on the road.

@@ -5,6 +5,7 @@ import ./ambulance { Bump, Gear }
 import ./jam { hospital_row }
 import ./road { Direction }
 import ./score
+import ./shift { Leg, Shift, trip_count }
 import ./traffic { Ticks, tick_length }
 import ./trip { Trip, recharge_time }
 
@@ -16,6 +17,9 @@ const bar_width = 14
 
 // How long the passenger complains of a jolt.
 const complaint_time = 20
+
+// The time left is yellow from here down.
+const short_time = 150
 
 pub const faint = Style { dim: true }
 pub const strong = Style { bold: true }
@@ -33,11 +37,15 @@ expect tick_length == 100ms
 expect clock(0) == "0:00.0"
 expect clock(653) == "1:05.3"
 
-pub fn show(trip: Trip, jam_number: jam.Number) {
+pub fn show(trip: Trip, jam_number: jam.Number, current: Shift?) {
   ui.column(width: :fixed(width), padding: (1, 1), () => {
     ui.label("MAKE WAY · jam {jam_number}", style: strong)
+    if current is some(on) {
+      ui.label("Trip {on.earlier.size + 1} of {trip_count} · {on.passenger().title}")
+    }
+
     ui.label("")
-    show_progress(trip)
+    show_progress(trip, current.map(on => on.leg(trip)))
     ui.label("")
     show_gears(trip)
     ui.label("")
@@ -69,9 +77,18 @@ fn choice(text: Str, is_chosen: Bool) -> Run {
   Run { text: " {text} ", style: Style { bold: is_chosen, reverse: is_chosen, dim: not is_chosen } }
 }
 
-fn show_progress(trip: Trip) {
+fn time_left(leg: Leg) -> Run {
+  left = leg.time_left() else return Run { text: "LATE", style: Style { ..bad, bold: true } }
+  Run {
+    text: clock(left),
+    style: if left <= short_time { Style { ..signal, bold: true } } else { strong },
+  }
+}
+
+fn show_progress(trip: Trip, leg: Leg?) {
   row = trip.traffic.road.ambulance.row
   reading("Time", [Run { text: clock(trip.traffic.now), style: strong }])
+  if leg is some(timed) { reading("Left", [time_left(timed)]) }
   gauge(
     "Hospital",
     row,

@@ -1,4 +1,4 @@
-// make-way [--jam N]
+// make-way [--jam N | --shift N]
 //
 // Drive an ambulance through a traffic jam by aiming its siren.
 import cli
@@ -8,14 +8,16 @@ import terminal
 import extra/term_ui as ui
 import ./app { App }
 import ./jam
+import ./shift
 import ./view
 
 // Drive an ambulance through a traffic jam by aiming its siren.
 data Options {
-  jam: jam.Number?,  // play this jam, and not a random one
-}
+  jam: jam.Number?,      // play this jam, and not a random one
+  shift: shift.Number?,  // play this shift: four passengers, in jams N to N+3
+} where jam is none or shift is none, "give --jam or --shift, but not both"
 
-Options is cli.Cli { jam as "--jam N" }
+Options is cli.Cli { jam as "--jam N", shift as "--shift N" }
 
 // A random jam has a number that's short enough to remember.
 const random_jams = 9999
@@ -40,6 +42,7 @@ fn run_on_screen(edit app: App) -> ui.Ending {
 fn main() -> u8 {
   options = cli.read<Options>("make-way") catch e { return cli.report(e) }
   var app = App.new(options.jam else u32(1 + Random.below(random_jams)))
+  if options.shift is some(number) { app.open_shift(number) }
   ending = run_on_screen(edit app) catch e {
     return io.report(1, "make-way: can't use the terminal: {e}")
   }

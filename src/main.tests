@@ -77,3 +77,22 @@ test "a jam that doesn't exist is refused" {
   Env.arguments = ["--jam", each("4294967296", "-1", "one", "")]
   expect main() == 2 and Log.lines.any(line => line.contains("--jam"))
 }
+
+test "--shift picks the shift, up to the largest number" {
+  run_as_written()
+  Env.arguments = ["--shift", "4294967295"]
+  Stdin.after(1s, "\r")
+  Stdin.after(2s, "qq")
+  expect main() == 0 and Stdout.out.contains("4294967295") and Stdout.out.contains("Sprained")
+}
+
+test "a shift that doesn't exist is refused, and so is a shift with a jam" {
+  Env.arguments = each(
+    ["--shift", "4294967296"],
+    ["--shift", "-1"],
+    ["--shift", "one"],
+    ["--jam", "7", "--shift", "7"],
+  )
+
+  expect main() == 2 and Log.lines.any(line => line.contains("--shift"))
+}

@@ -3,8 +3,10 @@ import extra/term_ui as ui
 import extra/tui { Run }
 import ./ambulance { Jolts }
 import ./app { App }
-import ./dashboard { faint, good, reading, signal, strong }
+import ./dashboard { bad, faint, good, reading, signal, strong }
 import ./score { Stars, max_stars }
+import ./shift { Shift }
+import ./trip { Trip }
 
 fn verdict(stars: Stars) -> Str {
   match stars {
@@ -17,7 +19,8 @@ fn verdict(stars: Stars) -> Str {
 }
 
 pub fn show(app: App) {
-  (ticks, points) = (app.trip.traffic.now, app.trip.points())
+  leg = app.shift.map(current => current.leg(app.trip))
+  (ticks, points) = (app.trip.traffic.now, leg?.points() else app.trip.points())
   stars = score.stars(points)
   ui.column(() => {
     ui.label("★ ".repeat(stars) + "☆ ".repeat(max_stars - stars), style: signal, align: :center)
@@ -33,11 +36,34 @@ pub fn show(app: App) {
     show_jolts(app.trip.jolts)
     reading("Score", [
       Run { text: "{points}", style: strong },
-      comparison(points, app.score_to_beat),
+      if leg?.is_late() else false {
+        Run { text: "  late, so half of {app.trip.points()}", style: bad }
+      } else {
+        comparison(points, app.score_to_beat)
+      },
     ])
+    if app.shift is some(current) { show_standing(current, app.trip) }
   })
 
-  ui.label("R to retry · N for the next jam · Q to quit", style: strong, align: :center)
+  ui.label(keys(app), style: strong, align: :center)
+}
+
+fn keys(app: App) -> Str {
+  if app.shift is none { return "R to retry · N for the next jam · Q to quit" }
+  "R to start the shift over · N to drive on · Q to quit"
+}
+
+fn show_standing(current: Shift, trip: Trip) {
+  ui.label("")
+  reading("Total", [Run { text: "{current.total(trip)}", style: strong }, Run { text: " so far" }])
+  reading("Next", [
+    Run {
+      text: match current.after(trip) {
+        some(next) => "{next.passenger().title}, limit {dashboard.clock(next.limit())}"
+        none => "The shift is over"
+      },
+    },
+  ])
 }
 
 fn show_jolts(jolts: Jolts) {

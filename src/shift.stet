@@ -80,7 +80,7 @@ pub fn Shift.leg(self, trip: Trip) -> Leg {
   }
 }
 
-pub fn Shift.legs(self, trip: Trip) -> List<Leg> { @earlier + [@leg(trip)] }
+pub fn Shift.legs(self, trip: Trip) -> List<Leg> { copy @earlier + [@leg(trip)] }
 
 pub fn Shift.total(self, trip: Trip) -> Size {
   claim result == @earlier.sum(leg => earnings(leg)) + earnings(@leg(trip))

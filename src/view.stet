@@ -61,7 +61,7 @@ fn show_trip(app: App) {
       width: :fixed(scene.width),
       (edit frame) => scene.draw(edit frame, app.trip, app.road_before),
     )
-    dashboard.show(app.trip, app.jam_number)
+    dashboard.show(app.trip, app.jam_number, app.shift)
     ui.spacer()
   })
 }
@@ -75,7 +75,7 @@ fn dialog(name: Str, title: Str, children: fn()) {
 fn show_briefing(edit app: App) {
   title = if app.has_begun { "Paused" } else { "Make Way Six Lanes" }
   dialog("briefing", title, () => {
-    briefing.show()
+    briefing.show(app)
     if is_pressed(:enter) or is_pressed(:char('p')) { app.resume() }
     if is_pressed(:char('r')) { app.retry() }
     quit_on_q()

@@ -1,8 +1,11 @@
 // A Session runs the view with no terminal.
 import random
 import extra/tui { Frame, Style }
+import ./app { swap_traffic }
+import ./players { jolt_each_way }
 import ./road { Road }
 import ./sight { Sight, Vehicle, vehicles_on }
+import ./sketch { empty_road, road_with_one_car }
 
 const enter = "\r"
 const up = "\x1b[A"
@@ -633,4 +636,169 @@ test "at any size, the briefing covers whole lines of the dashboard" (
   set_time_limit(120s)
   var game = Game.at_briefing(7)
   expect game.read_dialog((width, height)) == "Make Way Six Lanes {help}"
+}
+
+fn Game.at_shift(number: u32) -> Game {
+  var game = Game.at_briefing()
+  game.app.open_shift(number)
+  _ = game.screen()
+  game
+}
+
+fn Game.on_shift(number: u32) -> Game {
+  var game = Game.at_shift(number)
+  game.press(enter)
+  game
+}
+
+fn Game.expect_all(edit self, texts: [Str]) {
+  screen = @screen()
+  for text in texts { expect screen.contains(text) }
+}
+
+// Runs the clock to this tick. Only the last tick goes through the screen, to save time.
+fn Game.wait_until(edit self, tick: Int) {
+  while @app.trip.traffic.now < tick - 1 { @app.tick() }
+  @wait(1)
+  expect @app.trip.traffic.now == tick
+}
+
+// Drives on an empty road, to arrive at this tick with this many jolts before they're counted. It
+// stands still at first, and then cruises for 48.5 s, where each swerve is one jolt.
+fn Game.arrive_at(edit self, ticks: Int, jolts: Int = 0) {
+  swap_traffic(edit @app, empty_road())
+  @press(down)
+  @wait_until(ticks - 485)
+  @press(up + up)
+  @wait_until(ticks - 475)
+  for swerve in 0..jolts {
+    @app.obey(:steer(if swerve % 2 == 0 { :left } else { :right }))
+  }
+
+  @wait_until(ticks)
+  expect @app.trip.has_arrived()
+}
+
+test "the time left turns yellow at 15 s and then says LATE, and a late trip earns half" {
+  set_time_limit(120s)
+  var game = Game.on_shift(7)
+  expect game.app.trip == App.new(7).trip
+  game.expect_all(["jam 7\n", "Trip 1 of 4 · Sprained wrist\n", "Left     2:00.0\n"])
+  for (tick, text, style) in [
+    (1049, "0:15.1", Style { bold: true }),
+    (1050, "0:15.0", Style { bold: true, color: :yellow }),
+    (1200, "0:00.0", Style { bold: true, color: :yellow }),
+    (1201, "LATE", Style { bold: true, color: :red }),
+  ] {
+    game.wait_until(tick)
+    expect game.screen().contains("Left     {text}\n") and game.style_of(text) == style
+  }
+
+  game.wait_until(4405)
+  game.expect_all(["7:20.5, for 136 points", "× 100%", "68  late, so half of 136", "Total    68 "])
+  game.press("q")
+  expect game.session.has_quit()
+}
+
+test "a pause stops the time left" {
+  var game = Game.on_shift(7)
+  game.wait(5)
+  game.press(each("p", "q"))
+  game.wait(50)
+  expect game.screen().contains("Paused") and not game.session.has_quit()
+  game.press(enter)
+  expect game.screen().contains("Left     1:59.5")
+}
+
+test "a shift's dashboard fits the smallest terminal, with a complaint and the longest jam number" {
+  var game = Game.on_shift(4294967295)
+  game.resize((75, 22))
+  game.press(up)
+  game.wait(6)
+  game.press(left)
+  game.expect_all(["jam 4294967295", "Sprained wrist", "Left ", "Whoa!", "pause; Q again quits"])
+  expect not game.screen().contains("…")
+}
+
+test "each trip's results give the total so far and what's next, and N drives on" {
+  var game = Game.on_shift(7)
+  for (ticks, jolts, trip, ride, points, total, next) in [
+    (800, 10, "1 of 4 · Sprained wrist", 90, 675, 675, "Broken back, limit 2:40.0"),
+    (1000, 4, "2 of 4 · Broken back", 83, 498, 1173, "In labor, limit 2:30.0"),
+    (850, 12, "3 of 4 · In labor", 80, 564, 1737, "Donor heart, limit 2:05.0"),
+    (700, 200, "4 of 4 · Donor heart", 100, 857, 2594, "The shift is over"),
+  ] {
+    expect game.screen().contains("Trip {trip}\n") and not game.app.is_paused
+    game.arrive_at(ticks, jolts)
+    game.expect_all(["× {ride}%", "Score    {points} ", "Total    {total} ", "Next     {next}"])
+
+    // The dashboard is still about the trip that has just arrived.
+    expect game.screen().contains("Trip {trip}\n") and not game.screen().contains("late")
+    game.press("n")
+  }
+}
+
+test "a shift's results show all their text, and a late trip's stars go by what it earns" {
+  var game = Game.on_shift(7)
+  game.arrive_at(1200)
+  for size in usual_sizes {
+    expect game.read_dialog(size)
+      == "At the hospital ★ ★ ☆ ☆ A decent run. Time 2:00.0, for 500 points Ride × 100% "
+        + "Jolts 0 from swerves 0 from hard braking 0 from dead stops Score 500 "
+        + "Total 500 so far Next Broken back, limit 2:00.0 "
+        + "R to start the shift over · N to drive on · Q to quit"
+  }
+
+  game.press("n")
+  game.arrive_at(1201)
+  game.expect_all(["☆ ☆ ☆ ☆", "Score    249  late, so half of 499", "Total    749 ", "is over"])
+}
+
+test "the results split the jolts as the passenger counts them, and the heart never complains" {
+  set_time_limit(120s)
+  (trips_before, swerves, braking, stops, ride) =
+    each((-1, 2, 3, 15, 83), (1, 10, 15, 75, 50), (3, 0, 0, 0, 100))
+  var game = if trips_before < 0 { Game(7) } else { Game.on_shift(7) }
+  for _ in 0..trips_before {
+    game.arrive_at(600)
+    game.press("n")
+  }
+
+  swap_traffic(edit game.app, road_with_one_car())
+  var has_complained = false
+  for (command, ticks) in jolt_each_way {
+    game.app.obey(command)
+    for _ in 0..ticks {
+      game.wait(1)
+      if ["Oof!", "Whoa!", "OUCH!"].any(word => game.screen().contains(word)) {
+        has_complained = true
+      }
+    }
+  }
+
+  expect has_complained == (ride < 100)
+  game.expect_all([
+    "× {ride}%",
+    " {swerves} from swerves",
+    " {braking} from hard braking",
+    " {stops} from dead stops",
+  ])
+}
+
+test "R starts the whole shift over, from a pause or the results, and the screen says so" {
+  var game = Game.on_shift(4294967294)
+  for number in ["4294967294", "4294967295"] {
+    expect game.screen().contains("jam {number}\n")
+    game.arrive_at(600)
+    game.press("n")
+  }
+
+  expect game.screen().contains("jam 0\n") and game.app.trip.traffic == App.new(0).trip.traffic
+  if each(true, false) { game.press("p") } else { game.arrive_at(600) }
+  expect game.screen().contains("R to start the shift over")
+  game.press("r")
+  expect game.app == Game.on_shift(4294967294).app
+  game.expect_all(["jam 4294967294\n", "Trip 1 of 4 · Sprained wrist", "Left     2:00.0"])
+  game.arrive_at(600)
+  expect game.screen().contains("Total    1000 ") and not game.screen().contains("your")
 }
