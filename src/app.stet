@@ -17,6 +17,7 @@ pub type App {
   pub readonly score_to_beat: Size? = none,
   // This is none for a single trip.
   pub readonly shift: Shift? = none,
+  pub readonly is_at_summary: Bool = false,
 }
   // A trip goes through the shift's jam, and counts jolts as its passenger does.
   claim if @shift is some(current) {
@@ -55,6 +56,17 @@ fn App.in_shift(take current: Shift) -> App {
 
 // Goes to the shift's briefing.
 pub fn App.open_shift(edit self, number: shift.Number) { self = App.in_shift(Shift.new(number)) }
+
+// Says whether a shift's last trip has arrived.
+pub fn App.is_shift_over(self) -> Bool {
+  @trip.has_arrived() and @shift is some(current) and current.after(@trip) is none
+}
+
+pub fn App.open_summary(edit self) {
+  require @is_shift_over()
+
+  @is_at_summary = true
+}
 
 // Starts the same jam again, or the whole shift. A trip that was given up has no score.
 pub fn App.retry(edit self) {

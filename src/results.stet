@@ -50,6 +50,10 @@ pub fn show(app: App) {
 
 fn keys(app: App) -> Str {
   if app.shift is none { return "R to retry · N for the next jam · Q to quit" }
+  if app.is_shift_over() {
+    return "R to start the shift over · N for the summary · Q to quit"
+  }
+
   "R to start the shift over · N to drive on · Q to quit"
 }
 

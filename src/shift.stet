@@ -9,6 +9,8 @@ pub type Number = jam.Number
 
 pub const trip_count = 4
 
+pub type TripCount = Int where 0 <= it <= trip_count
+
 // They ride in this order.
 pub table Passenger | title: Str       | jolt_weight: Weight | allowance: Ticks {
   sprained_wrist    | "Sprained wrist" | 1                   | 1200
@@ -86,6 +88,12 @@ pub fn Shift.total(self, trip: Trip) -> Size {
   claim result == @earlier.sum(leg => earnings(leg)) + earnings(@leg(trip))
 
   @legs(trip).sum(leg => leg.points())
+}
+
+pub fn Shift.on_time(self, trip: Trip) -> TripCount {
+  claim result == @earlier.size + if trip.traffic.now > limit_after(@earlier) { 0 } else { 1 }
+
+  @legs(trip).count(leg => not leg.is_late())
 }
 
 // Returns none if the shift ends with this trip.

@@ -6,6 +6,8 @@ import ./briefing
 import ./dashboard
 import ./results
 import ./scene
+import ./shift { Shift, trip_count }
+import ./summary
 import ./traffic { tick_length }
 import ./trip { Command }
 
@@ -33,7 +35,9 @@ pub fn show(edit app: App) {
   ui.with_size((columns, rows) => {
     if columns < min_columns or rows < scene.min_height { return ask_for_room(edit app) }
     show_trip(app)
-    if app.trip.has_arrived() {
+    if app.is_at_summary and app.shift is some(current) {
+      show_summary(edit app, current)
+    } else if app.trip.has_arrived() {
       show_results(edit app)
     } else if app.is_paused {
       show_briefing(edit app)
@@ -87,7 +91,19 @@ fn show_results(edit app: App) {
   dialog("results", "At the hospital", () => {
     results.show(app)
     if is_pressed(:char('r')) { app.retry() }
-    if is_pressed(:char('n')) { app.next_jam() }
+    if is_pressed(:char('n')) {
+      if app.is_shift_over() { app.open_summary() } else { app.next_jam() }
+    }
+
+    quit_on_q()
+  })
+}
+
+fn show_summary(edit app: App, current: Shift) {
+  dialog("summary", "Shift {current.number} is over", () => {
+    summary.show(current, app.trip)
+    if is_pressed(:char('r')) { app.retry() }
+    if is_pressed(:char('n')) { app.open_shift(current.number +% trip_count) }
     quit_on_q()
   })
 }
@@ -95,7 +111,7 @@ fn show_results(edit app: App) {
 fn drive(edit app: App) {
   // No slip of a finger can throw the trip away.
   claim ui.quit never called
-  claim App.retry never called and App.next_jam never called
+  claim App.retry never called and App.next_jam never called and App.open_shift never called
   claim app.trip.traffic.now >= old app.trip.traffic.now
 
   // The steering keys are always listened for, and a press is always passed on.

@@ -720,7 +720,9 @@ test "a shift's dashboard fits the smallest terminal, with a complaint and the l
   expect not game.screen().contains("…")
 }
 
-test "each trip's results give the total so far and what's next, and N drives on" {
+const summary_keys = "R to start the shift over · N for the next shift · Q to quit"
+
+test "each trip's results give the total so far and what's next, and N drives on to the summary" {
   var game = Game.on_shift(7)
   for (ticks, jolts, trip, ride, points, total, next) in [
     (800, 10, "1 of 4 · Sprained wrist", 90, 675, 675, "Broken back, limit 2:40.0"),
@@ -735,6 +737,14 @@ test "each trip's results give the total so far and what's next, and N drives on
     // The dashboard is still about the trip that has just arrived.
     expect game.screen().contains("Trip {trip}\n") and not game.screen().contains("late")
     game.press("n")
+  }
+
+  for size in usual_sizes {
+    expect game.read_dialog(size)
+      == "Shift 7 is over Passenger Time Ride Points "
+        + "Sprained wrist 1:20.0 90% 675 Broken back 1:40.0 83% 498 "
+        + "In labor 1:25.0 80% 564 Donor heart 1:10.0 100% 857 Total 2594 4 of 4 on time "
+        + summary_keys
   }
 }
 
@@ -801,4 +811,37 @@ test "R starts the whole shift over, from a pause or the results, and the screen
   game.expect_all(["jam 4294967294\n", "Trip 1 of 4 · Sprained wrist", "Left     2:00.0"])
   game.arrive_at(600)
   expect game.screen().contains("Total    1000 ") and not game.screen().contains("your")
+}
+
+test "a late trip ends the shift, whose summary has just the trips that were driven" {
+  var game = Game.on_shift(7)
+  game.arrive_at(1200)
+  game.press("n")
+  game.arrive_at(1201)
+  expect game.screen().contains("R to start the shift over · N for the summary · Q to quit")
+  game.press("n")
+
+  // No driving key closes it, and nor does a terminal that's too small.
+  game.press("{left}{up}awsd p{enter}")
+  game.shrink_and_grow()
+  expect game.read_dialog((75, 22))
+    == "Shift 7 is over Passenger Time Ride Points Sprained wrist 2:00.0 100% 500 "
+      + "Broken back 2:00.1 100% 249 0:00.1 late Total 749 1 of 4 on time {summary_keys}"
+}
+
+test "at the summary, N opens the shift four on, R starts this one over and Q quits" {
+  var game = Game.on_shift(4294967294)
+  (trips, ticks) = each((1, 1201), (4, 600))
+  for _ in 0..trips {
+    game.arrive_at(ticks)
+    game.press("n")
+  }
+
+  var (next, again) = (copy game, copy game)
+  next.press("n")
+  expect next.app == Game.at_shift(2).app
+  again.press("r")
+  expect again.app == Game.on_shift(4294967294).app
+  game.press(each("q", "Q"))
+  expect game.session.has_quit()
 }

@@ -1,0 +1,37 @@
+// How a shift went. It's shown after the results of its last trip.
+import extra/term_ui as ui
+import extra/tui { Run }
+import ./dashboard { bad, clock, faint, strong }
+import ./shift { Leg, Shift, trip_count }
+import ./trip { Trip }
+
+pub fn show(current: Shift, last: Trip) {
+  ui.column(padding: (8, 0), () => {
+    ui.label(columns("Passenger", "Time", "Ride", "Points"), style: faint)
+    for leg in current.legs(last) { show_leg(leg) }
+    ui.styled_text([
+      Run { text: columns("Total", "", "", "{current.total(last)}"), style: strong },
+      Run { text: "  {current.on_time(last)} of {trip_count} on time" },
+    ])
+  })
+
+  ui.label(
+    "R to start the shift over · N for the next shift · Q to quit",
+    style: strong,
+    align: :center,
+  )
+}
+
+fn columns(passenger: Str, time: Str, ride: Str, points: Str) -> Text {
+  passenger.pad_end(14) + time.pad_start(10) + ride.pad_start(7) + points.pad_start(8)
+}
+
+fn show_leg(leg: Leg) {
+  ui.styled_text([
+    Run { text: columns(leg.passenger.title, clock(leg.ticks), "{leg.ride()}%", "{leg.points()}") },
+    Run {
+      text: if leg.is_late() { "  {clock(leg.ticks - leg.limit)} late" } else { "" },
+      style: bad,
+    },
+  ])
+}
