@@ -1,9 +1,12 @@
-// How to play. It's shown before the first trip, and whenever the game is paused.
+// How to play. It's shown before the first trip and whenever the game is paused. A shift opens with
+// a briefing of its own.
 import extra/term_ui as ui
 import extra/tui { Run, Style }
 import ./app { App }
-import ./dashboard { bad, good, signal, strong }
+import ./dashboard { bad, faint, good, signal, strong }
 import ./scene
+import ./shift { Passenger }
+import ./trip { Weight }
 
 pub fn show(app: App) {
   ui.text(
@@ -39,7 +42,8 @@ fn keys(app: App) -> Str {
     return "Enter to drive · R to start the shift over · Q to quit"
   }
 
-  "Enter to drive · R to start over · Q to quit"
+  if app.has_begun { return "Enter to drive · R to start over · Q to quit" }
+  "Enter to drive · R to start over · S for a shift · Q to quit"
 }
 
 // The truck is drawn as it is on the road.
@@ -54,4 +58,35 @@ fn show_truck() {
       Run { text: "  Wherever you aim, a truck only pulls forward." },
     ])
   })
+}
+
+pub fn show_shift() {
+  ui.column(padding: (8, 0), () => {
+    ui.label(columns("Trip", "Passenger", "Each jolt counts", "Allowance"), style: faint)
+    for at, passenger in Passenger.all {
+      allowance = dashboard.clock(passenger.allowance)
+      ui.label(columns("{at + 1}", passenger.title, times(passenger.jolt_weight), allowance))
+    }
+  })
+
+  ui.text(
+    "A trip's limit is its allowance plus the time left from the trip before. "
+      + "A late trip still goes on to the hospital, but earns half its points and ends the shift. "
+      + "The total is the sum of the points earned."
+  )
+
+  ui.label("Enter to drive · Q to quit", style: strong, align: :center)
+}
+
+fn columns(trip: Str, passenger: Str, counts: Str, allowance: Str) -> Text {
+  trip.pad_end(6) + passenger.pad_end(18) + counts.pad_end(20) + allowance
+}
+
+table times(weight: Weight) -> Str {
+  0 => "not at all"
+  1 => "once"
+  2 => "twice"
+  3 => "three times"
+  4 => "four times"
+  5 => "five times"
 }

@@ -49,7 +49,10 @@ pub fn show(app: App) {
 }
 
 fn keys(app: App) -> Str {
-  if app.shift is none { return "R to retry · N for the next jam · Q to quit" }
+  if app.shift is none {
+    return "R to retry · N for the next jam · S for a shift · Q to quit"
+  }
+
   if app.is_shift_over() {
     return "R to start the shift over · N for the summary · Q to quit"
   }

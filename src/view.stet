@@ -39,6 +39,8 @@ pub fn show(edit app: App) {
       show_summary(edit app, current)
     } else if app.trip.has_arrived() {
       show_results(edit app)
+    } else if not app.has_begun and app.shift is some(current) {
+      show_shift_briefing(edit app, current.number)
     } else if app.is_paused {
       show_briefing(edit app)
     } else {
@@ -49,6 +51,14 @@ pub fn show(edit app: App) {
 
 fn quit_on_q() {
   if is_pressed(:char('q')) { ui.quit() }
+}
+
+fn resume_on_enter(edit app: App) {
+  if is_pressed(:enter) or is_pressed(:char('p')) { app.resume() }
+}
+
+fn open_shift_on_s(edit app: App) {
+  if is_pressed(:char('s')) { app.open_shift(app.jam_number) }
 }
 
 // The trip waits, and stays paused once there's room again.
@@ -80,8 +90,17 @@ fn show_briefing(edit app: App) {
   title = if app.has_begun { "Paused" } else { "Make Way Six Lanes" }
   dialog("briefing", title, () => {
     briefing.show(app)
-    if is_pressed(:enter) or is_pressed(:char('p')) { app.resume() }
+    if not app.has_begun { open_shift_on_s(edit app) }
+    resume_on_enter(edit app)
     if is_pressed(:char('r')) { app.retry() }
+    quit_on_q()
+  })
+}
+
+fn show_shift_briefing(edit app: App, number: shift.Number) {
+  dialog("shift", "Shift {number}", () => {
+    briefing.show_shift()
+    resume_on_enter(edit app)
     quit_on_q()
   })
 }
@@ -90,6 +109,7 @@ fn show_briefing(edit app: App) {
 fn show_results(edit app: App) {
   dialog("results", "At the hospital", () => {
     results.show(app)
+    if app.shift is none { open_shift_on_s(edit app) }
     if is_pressed(:char('r')) { app.retry() }
     if is_pressed(:char('n')) {
       if app.is_shift_over() { app.open_summary() } else { app.next_jam() }

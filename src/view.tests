@@ -293,7 +293,7 @@ test "Q pauses the trip, and Enter goes on with every vehicle where it was" {
 }
 
 test "while driving, no letter, arrow or Space quits the game or restarts the trip" {
-  var driving = Game(7)
+  var driving = if each(false, true) { Game.on_shift(7) } else { Game(7) }
   driving.press(each("", "d "))
   driving.wait(10)
   var keys: List<Text> = [up, down, left, right, " "]
@@ -480,9 +480,9 @@ test "N goes on to the next jam, which has no score to beat" {
   expect game.screen().contains("jam {next}\n")
 }
 
-const every_key: [Str; 12] = [up, down, left, right, "a", "w", "d", " ", "p", "r", "n", enter]
+const every_key: [Str; 13] = [up, down, left, right, "a", "w", "d", " ", "p", "r", "n", enter, "s"]
 
-type KeyIndex = Int where 0 <= it < 12
+type KeyIndex = Int where 0 <= it < 13
 type Pause = Int where 0 <= it <= 3
 
 test "whatever is pressed, the ambulance stays in sight while it's being driven" (
@@ -554,7 +554,9 @@ const help = "Six lanes of cars stand between your ambulance and the hospital. "
   + "A driver who has • pulled over • won't budge for three seconds, so a hasty call packs a wall. "
   + "▆▆▆ This is a truck. It's too long to edge aside. "
   + "≡≡≡ Wherever you aim, a truck only pulls forward. "
-  + "Enter to drive · R to start over · Q to quit"
+
+const opening =
+  "Make Way Six Lanes {help}Enter to drive · R to start over · S for a shift · Q to quit"
 
 // Returns the words of the dialog, from its title on. It has to have all of its border, and each
 // line of the screen has to show either nothing but the dialog, or all that it would without one.
@@ -579,14 +581,16 @@ const usual_sizes: [(Int, Int); 3] = [(75, 22), (80, 24), (120, 40)]
 
 test "the briefing and a pause show all their text, and cover no line of the dashboard in part" {
   var game = Game.at_briefing(7)
-  for size in usual_sizes { expect game.read_dialog(size) == "Make Way Six Lanes {help}" }
+  for size in usual_sizes { expect game.read_dialog(size) == opening }
 
   // A swerve adds the passenger's complaint to the dashboard.
   game.press("{enter}{up}")
   game.wait(10)
   game.press("{left}p")
   expect game.app.trip.jolts.total() > 0
-  for size in usual_sizes { expect game.read_dialog(size) == "Paused {help}" }
+  for size in usual_sizes {
+    expect game.read_dialog(size) == "Paused {help}Enter to drive · R to start over · Q to quit"
+  }
 }
 
 // Returns the style of the first run that has this text.
@@ -623,7 +627,7 @@ test "the results show all their text, and cover no line of the dashboard in par
         + "Time {time}, for {points} points Ride × 100% "
         + "Jolts 0 from swerves 0 from hard braking 0 from dead stops "
         + "Score {points} your best is {best} "
-        + "R to retry · N for the next jam · Q to quit"
+        + "R to retry · N for the next jam · S for a shift · Q to quit"
   }
 }
 
@@ -635,7 +639,7 @@ test "at any size, the briefing covers whole lines of the dashboard" (
 ) {
   set_time_limit(120s)
   var game = Game.at_briefing(7)
-  expect game.read_dialog((width, height)) == "Make Way Six Lanes {help}"
+  expect game.read_dialog((width, height)) == opening
 }
 
 fn Game.at_shift(number: u32) -> Game {
@@ -705,7 +709,8 @@ test "a pause stops the time left" {
   game.wait(5)
   game.press(each("p", "q"))
   game.wait(50)
-  expect game.screen().contains("Paused") and not game.session.has_quit()
+  expect game.read_dialog((75, 22))
+    == "Paused {help}Enter to drive · R to start the shift over · Q to quit"
   game.press(enter)
   expect game.screen().contains("Left     1:59.5")
 }
@@ -844,4 +849,60 @@ test "at the summary, N opens the shift four on, R starts this one over and Q qu
   expect again.app == Game.on_shift(4294967294).app
   game.press(each("q", "Q"))
   expect game.session.has_quit()
+}
+
+const shift_help = "Trip Passenger Each jolt counts Allowance "
+  + "1 Sprained wrist once 2:00.0 2 Broken back five times 2:00.0 "
+  + "3 In labor twice 1:30.0 4 Donor heart not at all 1:00.0 "
+  + "A trip's limit is its allowance plus the time left from the trip before. "
+  + "A late trip still goes on to the hospital, but earns half its points and ends the shift. "
+  + "The total is the sum of the points earned. "
+
+test "a shift's briefing shows the passengers and the rules, and waits for Enter, P or Q" {
+  var game = Game.at_shift(7)
+  game.press("{left}{up} rsn")
+  game.wait(10)
+  game.shrink_and_grow()
+  expect game.app == Game.at_shift(7).app
+  for size in usual_sizes {
+    expect game.read_dialog(size) == "Shift 7 {shift_help}Enter to drive · Q to quit"
+  }
+
+  var quitting = copy game
+  quitting.press("q")
+  expect quitting.session.has_quit()
+
+  // Even before the first tick, a pause isn't the briefing.
+  game.press(each(enter, "p") + "p")
+  game.expect_title("Paused")
+}
+
+test "S opens the jam's shift from the opening briefing, and from a single trip's results" {
+  var game = Game.at_briefing(7)
+  if each(false, true) {
+    game.press(enter)
+    game.arrive_at(600)
+  }
+
+  game.press(each("s", "S"))
+  expect game.app == Game.at_shift(7).app and game.screen().contains("Shift 7")
+}
+
+test "S does nothing while driving, in a pause or at a shift's results" {
+  is_shift = each(false, true)
+  var game = if is_shift { Game.on_shift(7) } else { Game(7) }
+  for keys in ["", "p"] {
+    game.press(keys)
+    before = copy game.app
+    game.press("s")
+    expect game.app == before and not game.screen().contains("S for")
+  }
+
+  game.press(enter)
+  for text in ["Sprained wrist", "Left "] { expect game.screen().contains(text) == is_shift }
+  if not is_shift { return }
+  game.arrive_at(600)
+  arrived = copy game.app
+  game.press("s")
+  expect game.app == arrived
 }
