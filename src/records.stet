@@ -1,4 +1,5 @@
 // The five highest totals of a shift.
+import json { Json }
 import ./shift { TripCount }
 
 pub const max_count = 5
@@ -13,6 +14,12 @@ pub type Records { pub readonly best: List<Record> }
       @best[above].total >= @best[below].total and @best[above].shift != @best[below].shift
     }
   }
+
+// The name tells a records file from other JSON. One that breaks the claims above can't be read.
+pub Records is Json {
+  is_saved = true
+  best as "make_way_records"
+}
 
 pub fn Records.new() -> Records { Records { best: [] } }
 

@@ -1,0 +1,82 @@
+// Keeps the records in a file, which other games may be using too.
+import file_details
+import io
+import json
+import system { FsError }
+import ./records { Record, Records }
+
+// Five records take a few hundred bytes, so a file that's larger than this holds something else.
+const max_bytes = 65_536
+
+// How long a save waits for another game's.
+const time_to_wait = 10s
+
+pub type Problem = no_home | not_records | disk(FsError)
+
+// What was found in the file. `new` is a record that has just been put among them.
+pub data Listing { records: Records = Records.new(), new: Record? = none, problem: Problem? = none }
+
+// There's no path if the player gave none and has no home folder.
+pub data RecordsFile { path: Path? }
+
+pub fn RecordsFile.read(self) -> Listing {
+  claim never uses files except [files.read]
+
+  path = @path else return Listing { problem: :no_home }
+  Listing { records: load(path) catch problem { return Listing { problem } } }
+}
+
+// Saves the record if it's good enough. After a problem, this lists what the file still holds.
+pub fn RecordsFile.add(self, record: Record) -> Listing {
+  path = @path else return Listing { problem: :no_home }
+
+  // The shift has been earned, so a signal that's ending the game waits for the save.
+  as_cleanup(() => save(path, record)) catch problem { Listing { ..@read(), problem } }
+}
+
+fn load(path: Path) -> Records fails Problem {
+  // To read a pipe or a terminal could take forever.
+  contents = file_details.open_regular_file(path).read_all(max_bytes) catch io.Error(e) {
+    if e.reason is :missing { return Records.new() }
+    fail problem_of(e)
+  }
+
+  decode(contents)
+}
+
+fn save(path: Path, record: Record) -> Listing fails Problem {
+  // If this isn't a records file, not even a lock is put beside it.
+  _ = load(path)
+
+  // It's read again under the lock, since another game may have just saved.
+  var listing = Listing {}
+  io.update(path, max_bytes, time_to_wait, found => {
+    contents = found else []
+    var held = decode(contents)
+    is_new = held.add(record)
+    listing = Listing { records: held, new: if is_new { record } else { none } }
+    if is_new { concat([json.pretty(json.encode(held)), "\n"]) } else { copy contents }
+  }) catch io.Error(e) {
+    fail problem_of(e)
+  }
+
+  listing
+}
+
+fn decode(contents: [u8]) -> Records fails Problem {
+  if contents.is_empty() { return Records.new() }
+  json.decode_saved<Records>(contents) catch _ { fail Problem.not_records }
+}
+
+fn problem_of(e: io.Error) -> Problem {
+  if e.reason is :too_large { :not_records } else { :disk(e.reason) }
+}
+
+pub fn Problem.why(self) -> Text {
+  match self {
+    :no_home => "there's no home folder, so name a file with --records"
+    :not_records => "the records file is damaged, or holds something else"
+    :disk(:busy) => "another game or program is holding the records file"
+    :disk(reason) => "the records file can't be used: {reason}"
+  }
+}
