@@ -1,5 +1,7 @@
 // A sitting at the game. This module knows nothing about the screen.
 import ./jam
+import ./records { Record }
+import ./records_file { Listing }
 import ./road { Cell, Road, is_within_a_step }
 import ./shift { Shift }
 import ./trip { Command, Trip }
@@ -18,6 +20,8 @@ pub type App {
   // This is none for a single trip.
   pub readonly shift: Shift? = none,
   pub readonly is_at_summary: Bool = false,
+  // The records, as they were when the shift was opened or saved.
+  pub listing: Listing = Listing {},
 }
   // A trip goes through the shift's jam, and counts jolts as its passenger does.
   claim if @shift is some(current) {
@@ -60,6 +64,13 @@ pub fn App.open_shift(edit self, number: shift.Number) { self = App.in_shift(Shi
 // Says whether a shift's last trip has arrived.
 pub fn App.is_shift_over(self) -> Bool {
   @trip.has_arrived() and @shift is some(current) and current.after(@trip) is none
+}
+
+// Returns what there is to record, which is nothing until a shift is over.
+pub fn App.record(self) -> Record? {
+  current = try @shift
+  if not @is_shift_over() { return none }
+  Record { total: current.total(@trip), shift: current.number, on_time: current.on_time(@trip) }
 }
 
 pub fn App.open_summary(edit self) {

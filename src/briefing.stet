@@ -4,6 +4,8 @@ import extra/term_ui as ui
 import extra/tui { Run, Style }
 import ./app { App }
 import ./dashboard { bad, faint, good, signal, strong }
+import ./records_file { Listing }
+import ./records_list
 import ./scene
 import ./shift { Passenger }
 import ./trip { Weight }
@@ -60,7 +62,7 @@ fn show_truck() {
   })
 }
 
-pub fn show_shift() {
+pub fn show_shift(listing: Listing) {
   ui.column(padding: (8, 0), () => {
     ui.label(columns("Trip", "Passenger", "Each jolt counts", "Allowance"), style: faint)
     for at, passenger in Passenger.all {
@@ -75,6 +77,7 @@ pub fn show_shift() {
       + "The total is the sum of the points earned."
   )
 
+  records_list.show(listing, trouble: "No records to show")
   ui.label("Enter to drive · Q to quit", style: strong, align: :center)
 }
 

@@ -1,10 +1,12 @@
 // These tests run the real main on a fake terminal. Time is simulated, so waiting takes no time.
 import sockets { FakeSignals }
-import system { FakeEnv, FakeLog, FakeStdin, FakeStdout }
+import system { FakeDisk, FakeEnv, FakeLog, FakeStdin, FakeStdout }
 import unix { FakeTerminal }
 import extra/tui { Pane }
+import ./records { Record }
 
 with Env = FakeEnv { vars: Map(), arguments: ["--jam", "1"] },
+  Fs, Disk, FileInfo, FileControl = FakeDisk.new(),
   Log = FakeLog.new(),
   Signals = FakeSignals.new(),
   Stdin = FakeStdin { input: [], stays_open: true },
@@ -95,4 +97,39 @@ test "a shift that doesn't exist is refused, and so is a shift with a jam" {
   )
 
   expect main() == 2 and Log.lines.any(line => line.contains("--shift"))
+}
+
+test "a shift is saved in the home folder" {
+  set_time_limit(120s)
+  run_as_written()
+  Fs.folders["/home/ada"] = true
+  Env.vars["HOME"] = "/home/ada"
+  Env.arguments = ["--shift", "7"]
+  Stdin.after(1s, "\r")
+
+  // With no key, the first trip arrives at 7:20.5.
+  Stdin.after(442s, "q")
+  expect main() == 0 and Fs.files.keys() == ["/home/ada/.make-way-records"]
+  expect RecordsFile { path: "/home/ada/.make-way-records" }.read().records.best
+    == [Record { total: 68, shift: 7, on_time: 0 }]
+}
+
+test "the records come from the file that's given, or else the home folder, or else nowhere" {
+  run_as_written()
+  for (path, total) in [("/home/ada/.make-way-records", "1234"), ("mine", "5678")] {
+    Fs.files[path] = concat([`{"make_way_records":[{"shift":7,"on_time":4,"total":`, total, "}]}"])
+  }
+
+  (has_home, has_option, shown) = each(
+    (true, false, "1234"),
+    (true, true, "5678"),
+    (false, true, "5678"),
+    (false, false, "no home"),
+  )
+  if has_home { Env.vars["HOME"] = "/home/ada" }
+  Env.arguments = [each("--shift", "--jam"), "7"]
+  if has_option { Env.arguments.extend(["--records", "mine"]) }
+  Stdin.after(1s, "s")
+  Stdin.after(2s, "q")
+  expect main() == 0 and Stdout.out.contains(shown)
 }

@@ -9,6 +9,7 @@ pub data Record { total: Size, shift: shift.Number, on_time: TripCount }
 pub type Records { pub readonly best: List<Record> }
   // There are five at most, highest first, and a shift's number appears once.
   claim @best.size <= 5
+  // allow(slow-guard): the list is short.
   claim every above in 0..@best.size {
     every below in above + 1..@best.size {
       @best[above].total >= @best[below].total and @best[above].shift != @best[below].shift

@@ -2,10 +2,12 @@
 import extra/term_ui as ui
 import extra/tui { Run }
 import ./dashboard { bad, clock, faint, strong }
+import ./records_file { Listing }
+import ./records_list
 import ./shift { Leg, Shift, trip_count }
 import ./trip { Trip }
 
-pub fn show(current: Shift, last: Trip) {
+pub fn show(current: Shift, last: Trip, listing: Listing) {
   ui.column(padding: (8, 0), () => {
     ui.label(columns("Passenger", "Time", "Ride", "Points"), style: faint)
     for leg in current.legs(last) { show_leg(leg) }
@@ -15,6 +17,7 @@ pub fn show(current: Shift, last: Trip) {
     ])
   })
 
+  records_list.show(listing, trouble: "Not saved")
   ui.label(
     "R to start the shift over · N for the next shift · Q to quit",
     style: strong,

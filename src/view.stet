@@ -4,6 +4,7 @@ import extra/tui { Key }
 import ./app { App }
 import ./briefing
 import ./dashboard
+import ./records_file { RecordsFile }
 import ./results
 import ./scene
 import ./shift { Shift, trip_count }
@@ -31,22 +32,28 @@ fn is_pressed(key: Key) -> Bool {
 
 // This runs again after every key or timer, so change the state only inside a handler, such as
 // `if ui.is_pressed(…)` or `if ui.every(…)`.
-pub fn show(edit app: App) {
+pub fn show(edit app: App, file: RecordsFile) {
   ui.with_size((columns, rows) => {
     if columns < min_columns or rows < scene.min_height { return ask_for_room(edit app) }
     show_trip(app)
     if app.is_at_summary and app.shift is some(current) {
-      show_summary(edit app, current)
+      show_summary(edit app, current, file)
     } else if app.trip.has_arrived() {
-      show_results(edit app)
+      show_results(edit app, file)
     } else if not app.has_begun and app.shift is some(current) {
       show_shift_briefing(edit app, current.number)
     } else if app.is_paused {
-      show_briefing(edit app)
+      show_briefing(edit app, file)
     } else {
-      drive(edit app)
+      drive(edit app, file)
     }
   })
+}
+
+// The records are read afresh, since another game may have saved one.
+pub fn open_shift(edit app: App, number: shift.Number, file: RecordsFile) {
+  app.open_shift(number)
+  app.listing = file.read()
 }
 
 fn quit_on_q() {
@@ -57,8 +64,8 @@ fn resume_on_enter(edit app: App) {
   if is_pressed(:enter) or is_pressed(:char('p')) { app.resume() }
 }
 
-fn open_shift_on_s(edit app: App) {
-  if is_pressed(:char('s')) { app.open_shift(app.jam_number) }
+fn open_shift_on_s(edit app: App, file: RecordsFile) {
+  if is_pressed(:char('s')) { open_shift(edit app, app.jam_number, file) }
 }
 
 // The trip waits, and stays paused once there's room again.
@@ -86,11 +93,11 @@ fn dialog(name: Str, title: Str, children: fn()) {
   ui.dialog(name, title, width: :fixed(min_columns), gap: 1, children)
 }
 
-fn show_briefing(edit app: App) {
+fn show_briefing(edit app: App, file: RecordsFile) {
   title = if app.has_begun { "Paused" } else { "Make Way Six Lanes" }
   dialog("briefing", title, () => {
     briefing.show(app)
-    if not app.has_begun { open_shift_on_s(edit app) }
+    if not app.has_begun { open_shift_on_s(edit app, file) }
     resume_on_enter(edit app)
     if is_pressed(:char('r')) { app.retry() }
     quit_on_q()
@@ -99,17 +106,17 @@ fn show_briefing(edit app: App) {
 
 fn show_shift_briefing(edit app: App, number: shift.Number) {
   dialog("shift", "Shift {number}", () => {
-    briefing.show_shift()
+    briefing.show_shift(app.listing)
     resume_on_enter(edit app)
     quit_on_q()
   })
 }
 
 // No driving key closes this, so a player who's still pressing them doesn't miss it.
-fn show_results(edit app: App) {
+fn show_results(edit app: App, file: RecordsFile) {
   dialog("results", "At the hospital", () => {
     results.show(app)
-    if app.shift is none { open_shift_on_s(edit app) }
+    if app.shift is none { open_shift_on_s(edit app, file) }
     if is_pressed(:char('r')) { app.retry() }
     if is_pressed(:char('n')) {
       if app.is_shift_over() { app.open_summary() } else { app.next_jam() }
@@ -119,16 +126,16 @@ fn show_results(edit app: App) {
   })
 }
 
-fn show_summary(edit app: App, current: Shift) {
+fn show_summary(edit app: App, current: Shift, file: RecordsFile) {
   dialog("summary", "Shift {current.number} is over", () => {
-    summary.show(current, app.trip)
+    summary.show(current, app.trip, app.listing)
     if is_pressed(:char('r')) { app.retry() }
-    if is_pressed(:char('n')) { app.open_shift(current.number +% trip_count) }
+    if is_pressed(:char('n')) { open_shift(edit app, current.number +% trip_count, file) }
     quit_on_q()
   })
 }
 
-fn drive(edit app: App) {
+fn drive(edit app: App, file: RecordsFile) {
   // No slip of a finger can throw the trip away.
   claim ui.quit never called
   claim App.retry never called and App.next_jam never called and App.open_shift never called
@@ -150,5 +157,10 @@ fn drive(edit app: App) {
 
   // Q is next to A and W, so here it only pauses.
   if is_pressed(:char('p')) or is_pressed(:char('q')) { app.pause() }
-  if ui.every("tick", tick_length) { app.tick() }
+  if ui.every("tick", tick_length) {
+    app.tick()
+
+    // A shift is saved as its last trip arrives, before any key can quit or restart it.
+    if app.record() is some(record) { app.listing = file.add(record) }
+  }
 }

@@ -1,11 +1,17 @@
 // A Session runs the view with no terminal.
 import random
+import system { FakeDisk }
 import extra/tui { Frame, Style }
 import ./app { swap_traffic }
 import ./players { jolt_each_way }
+import ./records { Record }
 import ./road { Road }
 import ./sight { Sight, Vehicle, vehicles_on }
 import ./sketch { empty_road, road_with_one_car }
+
+with Fs, Disk, FileInfo, FileControl = FakeDisk.new()
+
+fn file() -> RecordsFile { RecordsFile { path: "records" } }
 
 const enter = "\r"
 const up = "\x1b[A"
@@ -28,7 +34,7 @@ fn Game.new(number: u32 = 1) -> Game {
 }
 
 fn Game.frame(edit self) -> Frame {
-  @session.render((edit provider) => with ui.View = edit provider { show(edit @app) })
+  @session.render((edit provider) => with ui.View = edit provider { show(edit @app, file()) })
 }
 
 // At 80 columns, there are two blank ones to the left of the road. This leaves them out.
@@ -644,7 +650,7 @@ test "at any size, the briefing covers whole lines of the dashboard" (
 
 fn Game.at_shift(number: u32) -> Game {
   var game = Game.at_briefing()
-  game.app.open_shift(number)
+  open_shift(edit game.app, number, file())
   _ = game.screen()
   game
 }
@@ -702,6 +708,8 @@ test "the time left turns yellow at 15 s and then says LATE, and a late trip ear
   game.expect_all(["7:20.5, for 136 points", "× 100%", "68  late, so half of 136", "Total    68 "])
   game.press("q")
   expect game.session.has_quit()
+  var next = Game.at_shift(7)
+  expect next.read_dialog((75, 22)).contains("On time 1 68 7 0 of 4 Enter to drive")
 }
 
 test "a pause stops the time left" {
@@ -749,7 +757,7 @@ test "each trip's results give the total so far and what's next, and N drives on
       == "Shift 7 is over Passenger Time Ride Points "
         + "Sprained wrist 1:20.0 90% 675 Broken back 1:40.0 83% 498 "
         + "In labor 1:25.0 80% 564 Donor heart 1:10.0 100% 857 Total 2594 4 of 4 on time "
-        + summary_keys
+        + "Records Total Shift On time 1 2594 7 4 of 4 new record! {summary_keys}"
   }
 }
 
@@ -812,7 +820,7 @@ test "R starts the whole shift over, from a pause or the results, and the screen
   if each(true, false) { game.press("p") } else { game.arrive_at(600) }
   expect game.screen().contains("R to start the shift over")
   game.press("r")
-  expect game.app == Game.on_shift(4294967294).app
+  expect game.app == Game.on_shift(4294967294).app and Fs.files.is_empty()
   game.expect_all(["jam 4294967294\n", "Trip 1 of 4 · Sprained wrist", "Left     2:00.0"])
   game.arrive_at(600)
   expect game.screen().contains("Total    1000 ") and not game.screen().contains("your")
@@ -831,7 +839,8 @@ test "a late trip ends the shift, whose summary has just the trips that were dri
   game.shrink_and_grow()
   expect game.read_dialog((75, 22))
     == "Shift 7 is over Passenger Time Ride Points Sprained wrist 2:00.0 100% 500 "
-      + "Broken back 2:00.1 100% 249 0:00.1 late Total 749 1 of 4 on time {summary_keys}"
+      + "Broken back 2:00.1 100% 249 0:00.1 late Total 749 1 of 4 on time "
+      + "Records Total Shift On time 1 749 7 1 of 4 new record! {summary_keys}"
 }
 
 test "at the summary, N opens the shift four on, R starts this one over and Q quits" {
@@ -846,7 +855,8 @@ test "at the summary, N opens the shift four on, R starts this one over and Q qu
   next.press("n")
   expect next.app == Game.at_shift(2).app
   again.press("r")
-  expect again.app == Game.on_shift(4294967294).app
+  expect again.app.trip == App.new(4294967294).trip and again.app.shift == Shift.new(4294967294)
+  expect not again.app.is_paused and not again.app.is_at_summary
   game.press(each("q", "Q"))
   expect game.session.has_quit()
 }
@@ -865,7 +875,7 @@ test "a shift's briefing shows the passengers and the rules, and waits for Enter
   game.shrink_and_grow()
   expect game.app == Game.at_shift(7).app
   for size in usual_sizes {
-    expect game.read_dialog(size) == "Shift 7 {shift_help}Enter to drive · Q to quit"
+    expect game.read_dialog(size) == "Shift 7 {shift_help}No records yet Enter to drive · Q to quit"
   }
 
   var quitting = copy game
@@ -905,4 +915,72 @@ test "S does nothing while driving, in a pause or at a shift's results" {
   arrived = copy game.app
   game.press("s")
   expect game.app == arrived
+}
+
+test "a single trip, and a shift that's quit before its last trip arrives, save nothing" {
+  var game = if each(false, true) { Game.on_shift(7) } else { Game(7) }
+  for _ in 0..3 {
+    game.arrive_at(600)
+    game.press("n")
+  }
+
+  if game.app.shift is none { game.arrive_at(600) } else { game.press("p") }
+  game.press("q")
+  expect game.session.has_quit() and Fs.changes_tried == 0
+}
+
+// Drives the shift's four trips in a minute each, for 4000 points, and goes on to the summary.
+fn Game.finish_shift(edit self) {
+  for _ in 0..4 {
+    @arrive_at(600)
+    @press("n")
+  }
+}
+
+test "two games that were opened on one missing file both keep their records" {
+  var (first, second) = (Game.on_shift(7), Game.on_shift(20))
+  first.finish_shift()
+  second.finish_shift()
+  expect second.read_dialog((75, 22)).contains("1 4000 7 4 of 4 2 4000 20 4 of 4 new record! R to")
+  first.press("n")
+  expect first.read_dialog((75, 22)).contains("1 4000 7 4 of 4 2 4000 20 4 of 4 Enter to drive")
+
+  // A tie with the shift's own record isn't new.
+  second.press("r")
+  second.finish_shift()
+  expect second.read_dialog((75, 22)).contains("1 4000 7 4 of 4 2 4000 20 4 of 4 R to")
+}
+
+test "with a file that holds something else, the shift plays and the summary says why it's not saved" {
+  Fs.files["records"] = copy "hello".bytes
+  why = "the records file is damaged, or holds something else."
+  var game = Game.at_shift(7)
+  expect game.read_dialog((75, 22)).contains("earned. No records to show: {why} Enter")
+  game.press(enter)
+  game.finish_shift()
+  expect game.read_dialog((75, 22)).ends_with("4 of 4 on time Not saved: {why} {summary_keys}")
+  expect Fs.files["records"] == "hello".bytes and Fs.changes_tried == 0
+}
+
+test "five records fit the briefing, and the summary along with why a shift isn't saved" {
+  var rows = "Records Total Shift On time "
+  for place in 1..=5 {
+    (total, number) = (Size(4000 - place), u32(4294967290 + place))
+    _ = file().add(Record { total, shift: number, on_time: 3 })
+    rows.add("{place} {total} {number} 3 of 4 ")
+  }
+
+  var game = Game.at_shift(4294967295)
+  for size in usual_sizes {
+    expect game.read_dialog(size) == "Shift 4294967295 {shift_help}{rows}Enter to drive · Q to quit"
+  }
+
+  Fs.free_bytes = 0
+  game.press(enter)
+  game.finish_shift()
+  for size in usual_sizes {
+    expect game.read_dialog(size).ends_with(
+      "4 of 4 on time {rows}Not saved: the records file can't be used: the disk is full. {summary_keys}"
+    )
+  }
 }
