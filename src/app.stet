@@ -29,6 +29,8 @@ pub type App {
   } else {
     @trip.jolt_weight == 1
   }
+  // Only starting a trip changes which shift it is, or its earlier trips.
+  claim every method except [retry, next_jam, open_shift] { @shift == old @shift }
   // The screen is given the same cars twice, a step apart at most.
   claim is_within_a_step(@road_before.cars, @trip.traffic.road.cars)
   // Nothing is left between two cells in a pause.
@@ -68,6 +70,14 @@ pub fn App.is_shift_over(self) -> Bool {
 
 // Returns what there is to record, which is nothing until a shift is over.
 pub fn App.record(self) -> Record? {
+  claim (result is not none)
+    == (@trip.has_arrived() and @shift is some(current) and current.after(@trip) is none)
+  claim if result is some(record) and @shift is some(current) {
+    record.shift == current.number
+      and record.total == current.total(@trip)
+      and record.on_time == current.on_time(@trip)
+  }
+
   current = try @shift
   if not @is_shift_over() { return none }
   Record { total: current.total(@trip), shift: current.number, on_time: current.on_time(@trip) }
@@ -81,6 +91,8 @@ pub fn App.open_summary(edit self) {
 
 // Starts the same jam again, or the whole shift. A trip that was given up has no score.
 pub fn App.retry(edit self) {
+  claim @shift == (old @shift).map(was => Shift.new(was.number))
+
   if @shift is some(current) {
     @open_shift(current.number)
   } else {
@@ -95,6 +107,14 @@ pub fn App.retry(edit self) {
 // After the last jam comes jam 0. A shift goes on only from the hospital, and only if it isn't
 // over.
 pub fn App.next_jam(edit self) {
+  claim if old @shift is some(was) {
+    if (old @trip).has_arrived() and was.after(old @trip) is some(next) {
+      @shift == next
+    } else {
+      identical(self, old self)
+    }
+  }
+
   if @shift is some(current) {
     if not @trip.has_arrived() { return }
     self = App.in_shift(current.after(@trip) else return)
@@ -139,6 +159,9 @@ pub fn App.tick(edit self) {
   // The clock runs just while the ambulance is being driven.
   claim @trip.traffic.now
     == old @trip.traffic.now + if old @is_paused or (old @trip).has_arrived() { 0 } else { 1 }
+
+  // However late the trip is, only arriving stops it.
+  claim @is_paused == (old @is_paused or @trip.has_arrived())
 
   @road_before = @trip.traffic.road
   if not @is_paused { @trip.tick() }

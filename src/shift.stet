@@ -85,7 +85,8 @@ pub fn Shift.leg(self, trip: Trip) -> Leg {
 pub fn Shift.legs(self, trip: Trip) -> List<Leg> { copy @earlier + [@leg(trip)] }
 
 pub fn Shift.total(self, trip: Trip) -> Size {
-  claim result == @earlier.sum(leg => earnings(leg)) + earnings(@leg(trip))
+  claim result == total_of(@earlier + [@leg(trip)])
+  claim if @after(trip) is none { is_whole_shift(@earlier + [@leg(trip)]) }
 
   @legs(trip).sum(leg => leg.points())
 }
@@ -107,6 +108,32 @@ pub fn Shift.after(self, trip: Trip) -> Shift? {
   Shift { number: @number, earlier: @legs(trip) }
 }
 
+// Of two shifts that are over, the one that was no slower and no rougher on any trip that both
+// drove has a total that's no lower. That holds whichever trips were late.
+pub proof fn better_shift_never_totals_less(better: [Leg], worse: [Leg]) {
+  require is_whole_shift(better) and is_whole_shift(worse)
+  require every at in 0..min(better.size, worse.size) {
+    better[at].ticks <= worse[at].ticks and better[at].jolts <= worse[at].jolts
+  }
+
+  claim total_of(better) >= total_of(worse)
+
+  // The better shift has at least as much time for each trip, so it gets at least as far.
+  prove every at in 0..min(better.size, worse.size) { better[at].limit >= worse[at].limit }
+  prove better.size >= worse.size
+  prove every at in 0..worse.size { earnings(better[at]) >= earnings(worse[at]) } by {
+    better_leg_never_earns_less(better[at], worse[at])
+  }
+}
+
+proof fn better_leg_never_earns_less(better: Leg, worse: Leg) {
+  require better.ticks <= worse.ticks
+    and better.jolts <= worse.jolts
+    and better.limit >= worse.limit
+
+  claim earnings(better) >= earnings(worse)
+}
+
 // The rest are terms for claims. Their numbers are those in README.md, and don't come from the
 // table.
 
@@ -121,6 +148,18 @@ spec fn limit_after(earlier: [Leg]) -> Int {
 }
 
 spec fn earnings(leg: Leg) -> Int {
+  claim result >= 0
+
   points = (600_000 / max(leg.ticks, 1)) * (10_000 / (100 + leg.jolts)) / 100
   if leg.ticks > leg.limit { points / 2 } else { points }
+}
+
+spec fn total_of(legs: [Leg]) -> Int { legs.sum(leg => earnings(leg)) }
+
+// The trips go on until the fourth, or until one is late.
+spec fn is_whole_shift(legs: [Leg]) -> Bool {
+  1 <= legs.size <= 4 and every at, leg in legs {
+    leg.limit == limit_after(legs[..at])
+      and (at == legs.size - 1) == (at == 3 or leg.ticks > leg.limit)
+  }
 }

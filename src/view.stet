@@ -151,6 +151,13 @@ fn drive(edit app: App, file: RecordsFile) {
     if key is :right { App.obey(_, :steer(:right)) called }
   }
 
+  // A shift is saved as its last trip arrives, before any key can quit or restart it.
+  claim before RecordsFile.add(_, record) { last App.record returned found and found == record }
+  claim after App.tick returned _ { App.record called }
+  claim after App.record returned found {
+    if found is some(record) { RecordsFile.add(_, record) called }
+  }
+
   for (key, command) in driving_keys {
     if is_pressed(key) { app.obey(command) }
   }
@@ -159,8 +166,6 @@ fn drive(edit app: App, file: RecordsFile) {
   if is_pressed(:char('p')) or is_pressed(:char('q')) { app.pause() }
   if ui.every("tick", tick_length) {
     app.tick()
-
-    // A shift is saved as its last trip arrives, before any key can quit or restart it.
     if app.record() is some(record) { app.listing = file.add(record) }
   }
 }
