@@ -121,17 +121,7 @@ pub proof fn better_shift_never_totals_less(better: [Leg], worse: [Leg]) {
   // The better shift has at least as much time for each trip, so it gets at least as far.
   prove every at in 0..min(better.size, worse.size) { better[at].limit >= worse[at].limit }
   prove better.size >= worse.size
-  prove every at in 0..worse.size { earnings(better[at]) >= earnings(worse[at]) } by {
-    better_leg_never_earns_less(better[at], worse[at])
-  }
-}
-
-proof fn better_leg_never_earns_less(better: Leg, worse: Leg) {
-  require better.ticks <= worse.ticks
-    and better.jolts <= worse.jolts
-    and better.limit >= worse.limit
-
-  claim earnings(better) >= earnings(worse)
+  prove every at in 0..worse.size { earnings(better[at]) >= earnings(worse[at]) }
 }
 
 // The rest are terms for claims. Their numbers are those in README.md, and don't come from the
