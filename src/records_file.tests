@@ -118,6 +118,18 @@ test "a save waits for the lock, so games that finish together all keep their re
   expect file().read().records.best == [record(33, 33), record(20, 20), record(7, 7)]
 }
 
+test "a shift is saved even if the game is being stopped, as by a signal"
+    with Fs, Disk, FileInfo, FileControl = FakeDisk.new() {
+  tasks.cancel_when(
+    () => {
+      expect tasks.sleep(1s) is not :woke and tasks.is_canceled()
+      _ = file().add(record(68, 7))
+    },
+    () => {},
+  )
+  expect file().read().records.best == [record(68, 7)]
+}
+
 test "a power cut at any point of a save leaves the old records or the new"
     with Fs, Disk, FileInfo, FileControl = FakeDisk.new() {
   _ = file().add(record(68, 7))
