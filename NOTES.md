@@ -1,8 +1,10 @@
 # Notes
 
 ## Open questions
-- Do a late trip's stars go by the points that it earns, or by its points before they're halved? For
-  now it's those that it earns, so the stars agree with the score that's shown under them.
+- Should being late ever pay more than being on time? Below a ride of 50%, half the points for time
+  can: a first trip with a ride of 40% earns 200 at 2:00.0, and would earn 249 at 2:00.1. That breaks
+  rules 6 and 11, which the ticket on late trips doesn't name. For now they win, just where they
+  clash with it, so that trip earns 200. To always pay the half, both would need an exception.
 
 ## Rules that must always hold
 1. No two vehicles ever share a cell, and none leaves the six lanes.
@@ -20,6 +22,8 @@
     shift's total.
 12. A saved record is lost only by being beaten, even if the game is killed while saving, or two games
     finish together.
+13. A trip that's on time earns its points for time times its ride, and a late one never earns less
+    than half of that.
 
 ## Other rules
 - The hospital is 120 cells away, shown as 600 m, and reaching its row in any lane ends the trip.
@@ -49,7 +53,11 @@
 - A swerve costs 1 jolt at a cruise and 4 at a rush, and a dead stop 6 and 15. Braking costs 1 in each
   tenth of a second that the speed is more than a gear too high. Smoothness is 100 / (100 + jolts).
 - Those costs go by the real speed and not the gear: over 20 km/h is a cruise, and over 40 a rush.
-- The four stars take 250, 400, 600 and 800 points.
+- A late trip earns half its points for time, rounded down. That's cut only as far as it takes for
+  the shift to total no more than any quicker one with the same jolts, in which this trip is on time.
+  The quicker one may save its time on earlier trips, and its later trips count for nothing.
+- A late trip's results say so if its half was cut.
+- The four stars take 250, 400, 600 and 800 points. A late trip's go by the points that it earns.
 - The best score of a single trip is kept only while you retry one jam. A shift's trips have none.
 - A vehicle that moved in the last tenth of a second is drawn halfway. Changing lanes ends that.
 - A terminal that's too small pauses the trip.
