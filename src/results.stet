@@ -20,7 +20,8 @@ fn verdict(stars: Stars) -> Str {
 
 pub fn show(app: App) {
   leg = app.shift.map(current => current.leg(app.trip))
-  (ticks, points) = (app.trip.traffic.now, leg?.points() else app.trip.points())
+  ticks = app.trip.traffic.now
+  points = app.shift?.points(app.trip) else app.trip.points()
   stars = score.stars(points)
   ui.column(() => {
     ui.label("★ ".repeat(stars) + "☆ ".repeat(max_stars - stars), style: signal, align: :center)
@@ -37,7 +38,7 @@ pub fn show(app: App) {
     reading("Score", [
       Run { text: "{points}", style: strong },
       if leg?.is_late() else false {
-        Run { text: "  late, so half of {app.trip.points()}", style: bad }
+        Run { text: "  late, so half of {score.time_points(ticks)}", style: bad }
       } else {
         comparison(points, app.score_to_beat)
       },

@@ -32,11 +32,30 @@ pub fn Leg.time_left(self) -> Ticks? { Ticks.of(@limit - @ticks) }
 
 pub fn Leg.ride(self) -> Percent { score.smoothness(@jolts) }
 
-pub fn Leg.points(self) -> Size {
-  claim result == earnings(self)
+// What it earns if it's on time.
+pub fn Leg.full_points(self) -> Size {
+  claim result == worth(@ticks, @jolts)
 
-  points = score.points(@ticks, @jolts)
-  if @is_late() { points / 2 } else { points }
+  score.points(@ticks, @jolts)
+}
+
+// What it earns if it's late, unless that would beat being on time.
+pub fn Leg.late_points(self) -> Size { score.time_points(@ticks) / 2 }
+
+// Returns the least that the shift would gain over what its earlier trips earned, had it been just
+// enough quicker for the late trip to be on time. Time that's saved on an earlier trip raises the
+// limit, and may earn next to nothing there, so every way of saving it is tried. `saved` is what
+// has been saved already, on the trips between `earlier` and the late one.
+fn least_if_on_time(earlier: [Leg], late: Leg, saved: Ticks) -> Size {
+  before = earlier.last() else return score.points(min(late.ticks, late.limit + saved), late.jolts)
+  rest = earlier[..earlier.size - 1]
+  var least = least_if_on_time(rest, late, saved)
+  for sooner in 1..before.ticks + 1 {
+    gain = score.points(before.ticks - sooner, before.jolts) - before.full_points()
+    least = min(least, gain + least_if_on_time(rest, late, saved + sooner))
+  }
+
+  least
 }
 
 // Where a shift stands at the start of one of its trips. That trip is kept by the caller, and the
@@ -84,11 +103,23 @@ pub fn Shift.leg(self, trip: Trip) -> Leg {
 
 pub fn Shift.legs(self, trip: Trip) -> List<Leg> { copy @earlier + [@leg(trip)] }
 
+// What the trip earns.
+pub fn Shift.points(self, trip: Trip) -> Size {
+  claim is_total_of(@earlier + [@leg(trip)], uncut_total(@earlier) + result)
+
+  leg = @leg(trip)
+  if not leg.is_late() { return leg.full_points() }
+
+  // Only a ride of under 50% could make it pay to be late.
+  if leg.late_points() <= leg.full_points() { return leg.late_points() }
+  min(leg.late_points(), least_if_on_time(@earlier, leg, 0))
+}
+
 pub fn Shift.total(self, trip: Trip) -> Size {
-  claim result == total_of(@earlier + [@leg(trip)])
+  claim is_total_of(@earlier + [@leg(trip)], result)
   claim if @after(trip) is none { is_whole_shift(@earlier + [@leg(trip)]) }
 
-  @legs(trip).sum(leg => leg.points())
+  @earlier.sum(leg => leg.full_points()) + @points(trip)
 }
 
 pub fn Shift.on_time(self, trip: Trip) -> TripCount {
@@ -110,18 +141,23 @@ pub fn Shift.after(self, trip: Trip) -> Shift? {
 
 // Of two shifts that are over, the one that was no slower and no rougher on any trip that both
 // drove has a total that's no lower. That holds whichever trips were late.
-pub proof fn better_shift_never_totals_less(better: [Leg], worse: [Leg]) {
-  require is_whole_shift(better) and is_whole_shift(worse)
+pub proof fn better_shift_never_totals_less(
+  better: [Leg],
+  better_total: Int,
+  worse: [Leg],
+  worse_total: Int,
+) {
+  require is_whole_shift(better) and is_total_of(better, better_total)
+  require is_whole_shift(worse) and is_total_of(worse, worse_total)
   require every at in 0..min(better.size, worse.size) {
     better[at].ticks <= worse[at].ticks and better[at].jolts <= worse[at].jolts
   }
 
-  claim total_of(better) >= total_of(worse)
+  claim better_total >= worse_total
 
   // The better shift has at least as much time for each trip, so it gets at least as far.
   prove every at in 0..min(better.size, worse.size) { better[at].limit >= worse[at].limit }
   prove better.size >= worse.size
-  prove every at in 0..worse.size { earnings(better[at]) >= earnings(worse[at]) }
 }
 
 // The rest are terms for claims. Their numbers are those in README.md, and don't come from the
@@ -137,14 +173,43 @@ spec fn limit_after(earlier: [Leg]) -> Int {
   }
 }
 
+// The points for time, times the ride.
+spec fn worth(ticks: Int, jolts: Size) -> Int {
+  claim result >= 0
+
+  (600_000 / max(ticks, 1)) * (10_000 / (100 + jolts)) / 100
+}
+
+// A late trip earns half its points for time, before any cut.
 spec fn earnings(leg: Leg) -> Int {
   claim result >= 0
 
-  points = (600_000 / max(leg.ticks, 1)) * (10_000 / (100 + leg.jolts)) / 100
-  if leg.ticks > leg.limit { points / 2 } else { points }
+  if leg.ticks > leg.limit { 600_000 / leg.ticks / 2 } else { worth(leg.ticks, leg.jolts) }
 }
 
-spec fn total_of(legs: [Leg]) -> Int { legs.sum(leg => earnings(leg)) }
+spec fn uncut_total(legs: [Leg]) -> Int { legs.sum(leg => earnings(leg)) }
+
+// `quicker` has the same trips with the same jolts, each of them no slower and on time.
+spec fn is_on_time_version(quicker: [Leg], legs: [Leg]) -> Bool {
+  quicker.size == legs.size and every at, leg in quicker {
+    leg.jolts == legs[at].jolts
+      and leg.ticks <= legs[at].ticks
+      and leg.ticks <= leg.limit
+      and leg.limit == limit_after(quicker[..at])
+  }
+}
+
+// The total is what the trips earn, or what the lowest version of them that's on time does, if
+// that's less.
+spec fn is_total_of(legs: [Leg], total: Int) -> Bool {
+  total <= uncut_total(legs)
+    and (every quicker: List<Leg> {
+      if is_on_time_version(quicker, legs) { total <= uncut_total(quicker) }
+    })
+    and (total == uncut_total(legs) or any quicker: List<Leg> {
+      is_on_time_version(quicker, legs) and total == uncut_total(quicker)
+    })
+}
 
 // The trips go on until the fourth, or until one is late.
 spec fn is_whole_shift(legs: [Leg]) -> Bool {

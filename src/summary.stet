@@ -10,7 +10,8 @@ import ./trip { Trip }
 pub fn show(current: Shift, last: Trip, listing: Listing) {
   ui.column(padding: (8, 0), () => {
     ui.label(columns("Passenger", "Time", "Ride", "Points"), style: faint)
-    for leg in current.legs(last) { show_leg(leg) }
+    for leg in current.earlier { show_leg(leg, leg.full_points()) }
+    show_leg(current.leg(last), current.points(last))
     ui.styled_text([
       Run { text: columns("Total", "", "", "{current.total(last)}"), style: strong },
       Run { text: "  {current.on_time(last)} of {trip_count} on time" },
@@ -29,9 +30,9 @@ fn columns(passenger: Str, time: Str, ride: Str, points: Str) -> Text {
   passenger.pad_end(14) + time.pad_start(10) + ride.pad_start(7) + points.pad_start(8)
 }
 
-fn show_leg(leg: Leg) {
+fn show_leg(leg: Leg, points: Size) {
   ui.styled_text([
-    Run { text: columns(leg.passenger.title, clock(leg.ticks), "{leg.ride()}%", "{leg.points()}") },
+    Run { text: columns(leg.passenger.title, clock(leg.ticks), "{leg.ride()}%", "{points}") },
     Run {
       text: if leg.is_late() { "  {clock(leg.ticks - leg.limit)} late" } else { "" },
       style: bad,
