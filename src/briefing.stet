@@ -73,7 +73,9 @@ pub fn show_shift(listing: Listing) {
 
   ui.text(
     "A trip's limit is its allowance plus the time left from the trip before. "
-      + "A late trip still goes on to the hospital, but earns half its points and ends the shift. "
+      + "A late trip still goes on to the hospital, but ends the shift. "
+      + "It earns half its points for time, with no ride multiplied in, "
+      + "but never more than being on time would have. "
       + "The total is the sum of the points earned."
   )
 

@@ -22,6 +22,8 @@ pub fn show(app: App) {
   leg = app.shift.map(current => current.leg(app.trip))
   ticks = app.trip.traffic.now
   points = app.shift?.points(app.trip) else app.trip.points()
+  is_late = leg?.is_late() else false
+  ride = score.smoothness(app.trip.jolts.total())
   stars = score.stars(points)
   ui.column(() => {
     ui.label("★ ".repeat(stars) + "☆ ".repeat(max_stars - stars), style: signal, align: :center)
@@ -33,16 +35,20 @@ pub fn show(app: App) {
     reading("Time", [
       Run { text: "{dashboard.clock(ticks)}, for {score.time_points(ticks)} points" },
     ])
-    reading("Ride", [Run { text: "× {score.smoothness(app.trip.jolts.total())}%" }])
+    reading("Ride", [Run { text: if is_late { "{ride}%" } else { "× {ride}%" } }])
     show_jolts(app.trip.jolts)
     reading("Score", [
       Run { text: "{points}", style: strong },
-      if leg?.is_late() else false {
+      if is_late {
         Run { text: "  late, so half of {score.time_points(ticks)}", style: bad }
       } else {
         comparison(points, app.score_to_beat)
       },
     ])
+    if leg is some(late) and is_late and points < late.late_points() {
+      reading("", [Run { text: "cut so that being late doesn't pay", style: bad }])
+    }
+
     if app.shift is some(current) { show_standing(current, app.trip) }
   })
 

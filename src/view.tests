@@ -705,7 +705,12 @@ test "the time left turns yellow at 15 s and then says LATE, and a late trip ear
   }
 
   game.wait_until(4405)
-  game.expect_all(["7:20.5, for 136 points", "× 100%", "68  late, so half of 136", "Total    68 "])
+  game.expect_all([
+    "7:20.5, for 136 points",
+    "Ride     100%",
+    "68  late, so half of 136",
+    "Total    68 ",
+  ])
   game.press("q")
   expect game.session.has_quit()
   var next = Game.at_shift(7)
@@ -775,6 +780,103 @@ test "a shift's results show all their text, and a late trip's stars go by what 
   game.press("n")
   game.arrive_at(1201)
   game.expect_all(["☆ ☆ ☆ ☆", "Score    249  late, so half of 499", "Total    749 ", "is over"])
+}
+
+const late_keys = "R to start the shift over · N for the summary · Q to quit"
+
+test "a late trip's ride is shown but not multiplied in, and its total beats an older record" {
+  Fs.files["records"] = copy `{"make_way_records":[{"total":179,"shift":7,"on_time":0}]}`.bytes
+  var game = Game.at_shift(7)
+  expect game.read_dialog((75, 22)).contains("On time 1 179 7 0 of 4 Enter to drive")
+  game.press(enter)
+  game.arrive_at(1506, 10)
+  for size in usual_sizes {
+    expect game.read_dialog(size)
+      == "At the hospital ☆ ☆ ☆ ☆ The passenger could have walked. "
+        + "Time 2:30.6, for 398 points Ride 90% "
+        + "Jolts 10 from swerves 0 from hard braking 0 from dead stops "
+        + "Score 199 late, so half of 398 Total 199 so far Next The shift is over {late_keys}"
+  }
+
+  game.press("n")
+  expect game.read_dialog((75, 22))
+    == "Shift 7 is over Passenger Time Ride Points "
+      + "Sprained wrist 2:30.6 90% 199 0:30.6 late Total 199 0 of 4 on time "
+      + "Records Total Shift On time 1 199 7 0 of 4 new record! {summary_keys}"
+  expect file().read().records.best == [Record { total: 199, shift: 7, on_time: 0 }]
+}
+
+// Drives shift 7 with these times and jolts, and stays at the last trip's results.
+fn Game.after_trips(drives: [(Int, Int)]) -> Game {
+  var game = Game.on_shift(7)
+  for at, (ticks, jolts) in drives {
+    if at > 0 { game.press("n") }
+    game.arrive_at(ticks, jolts)
+  }
+
+  game
+}
+
+// The last trip's results have these stars and this score, and the summary has these rows.
+fn expect_late_shift(drives: [(Int, Int)], stars: Int, score_line: Str, rows: Str) {
+  var game = Game.after_trips(drives)
+  shown = game.read_dialog((75, 22))
+  expect shown.count("★") == stars and shown.contains("Score {score_line} Total ")
+  expect not shown.contains("×")
+  game.press("n")
+  expect game.read_dialog((75, 22)).contains("{rows} on time Records")
+}
+
+test "a late trip's stars, its row of the summary and the total go by half its points for time" {
+  set_time_limit(120s)
+  expect_late_shift(
+    [(1200, 25), (1201, 4)],
+    stars: 0,
+    score_line: "249 late, so half of 499",
+    rows: "2:00.0 80% 400 Broken back 2:00.1 83% 249 0:00.1 late Total 649 1 of 4",
+  )
+  expect_late_shift(
+    [(800, 10), (1000, 4), (1600, 12)],
+    stars: 0,
+    score_line: "187 late, so half of 375",
+    rows: "675 Broken back 1:40.0 83% 498 In labor 2:40.0 80% 187 0:10.0 late Total 1360 2 of 4",
+  )
+  expect_late_shift(
+    [(1200, 0), (1200, 0), (1000, 10)],
+    stars: 1,
+    score_line: "300 late, so half of 600",
+    rows: "In labor 1:40.0 83% 300 0:10.0 late Total 1300 2 of 4",
+  )
+  expect_late_shift(
+    [(1200, 0), (1200, 0), (900, 0), (700, 200)],
+    stars: 2,
+    score_line: "428 late, so half of 857",
+    rows: "Donor heart 1:10.0 100% 428 0:10.0 late Total 2094 3 of 4",
+  )
+}
+
+test "a late trip's results say when its half was cut, and the record has what it earned" {
+  var game = Game.after_trips([(1201, 150)])
+  for size in usual_sizes {
+    expect game.read_dialog(size).ends_with(
+      "Ride 40% Jolts 150 from swerves 0 from hard braking 0 from dead stops "
+        + "Score 200 late, so half of 499 cut so that being late doesn't pay "
+        + "Total 200 so far Next The shift is over {late_keys}"
+    )
+  }
+
+  game.press("n")
+  expect game.read_dialog((75, 22)).contains("2:00.1 40% 200 0:00.1 late Total 200 0 of 4")
+  expect file().read().records.best == [Record { total: 200, shift: 7, on_time: 0 }]
+}
+
+test "a single trip, and a rough one that's on time, still have their rides multiplied in" {
+  var single = Game(7)
+  single.arrive_at(1506, 10)
+  single.expect_all(["Ride     × 90%", "Score    358 "])
+  var on_time = Game.after_trips([(1200, 150)])
+  expect on_time.read_dialog((75, 22)).contains("Ride × 40% Jolts")
+  expect on_time.read_dialog((75, 22)).contains("Score 200 Total 200 ")
 }
 
 test "the results split the jolts as the passenger counts them, and the heart never complains" {
@@ -865,7 +967,9 @@ const shift_help = "Trip Passenger Each jolt counts Allowance "
   + "1 Sprained wrist once 2:00.0 2 Broken back five times 2:00.0 "
   + "3 In labor twice 1:30.0 4 Donor heart not at all 1:00.0 "
   + "A trip's limit is its allowance plus the time left from the trip before. "
-  + "A late trip still goes on to the hospital, but earns half its points and ends the shift. "
+  + "A late trip still goes on to the hospital, but ends the shift. "
+  + "It earns half its points for time, with no ride multiplied in, "
+  + "but never more than being on time would have. "
   + "The total is the sum of the points earned. "
 
 test "a shift's briefing shows the passengers and the rules, and waits for Enter, P or Q" {
