@@ -1,4 +1,6 @@
 // Four trips in a row, each with its own passenger and time limit.
+part proofs/shift
+
 import ./jam
 import ./score { Percent }
 import ./traffic { Ticks }
@@ -40,22 +42,45 @@ pub fn Leg.full_points(self) -> Size {
 }
 
 // What it earns if it's late, unless that would beat being on time.
-pub fn Leg.late_points(self) -> Size { score.time_points(@ticks) / 2 }
+pub fn Leg.late_points(self) -> Size {
+  claim if @ticks > @limit { result == earnings(self) }
 
-// Returns the least that the shift would gain over what its earlier trips earned, had it been just
-// enough quicker for the late trip to be on time. Time that's saved on an earlier trip raises the
-// limit, and may earn next to nothing there, so every way of saving it is tried. `saved` is what
-// has been saved already, on the trips between `earlier` and the late one.
-fn least_if_on_time(earlier: [Leg], late: Leg, saved: Ticks) -> Size {
-  before = earlier.last() else return score.points(min(late.ticks, late.limit + saved), late.jolts)
-  rest = earlier[..earlier.size - 1]
-  var least = least_if_on_time(rest, late, saved)
-  for sooner in 1..before.ticks + 1 {
-    gain = score.points(before.ticks - sooner, before.jolts) - before.full_points()
-    least = min(least, gain + least_if_on_time(rest, late, saved + sooner))
+  score.time_points(@ticks) / 2
+}
+
+// Returns the lowest total of these trips, had each been no slower, with the same jolts, and had
+// they taken no more than `allowed` in all. Time that's saved on an early trip may earn next to
+// nothing, and lets a later one be slower, so every way of sharing the time is tried.
+fn lowest_on_time(legs: [Leg], allowed: Ticks) -> Size {
+  require 1 <= legs.size <= trip_count
+  claim is_at_most_on_time(legs, allowed, result)
+  claim is_on_time_total(legs, allowed, result)
+
+  (first, rest) = (legs[0], legs[1..])
+  slowest = min(first.ticks, allowed)
+  var lowest = score.points(slowest, first.jolts)
+  if rest.is_empty() {
+    proof one_trip(legs, allowed)
+    return lowest
   }
 
-  least
+  after_slowest = lowest_on_time(rest, allowed - slowest)
+  proof first_trip(legs, allowed, slowest, after_slowest)
+  lowest += after_slowest
+  for ticks in 0..slowest {
+    invariant is_on_time_total(legs, allowed, lowest)
+    invariant every times: List<Ticks> {
+      if fits(times, legs, allowed) and (times[0] < ticks or times[0] == slowest) {
+        lowest <= total_in(times, legs)
+      }
+    }
+
+    after = lowest_on_time(rest, allowed - ticks)
+    proof first_trip(legs, allowed, ticks, after)
+    lowest = min(lowest, score.points(ticks, first.jolts) + after)
+  }
+
+  lowest
 }
 
 // Where a shift stands at the start of one of its trips. That trip is kept by the caller, and the
@@ -103,23 +128,51 @@ pub fn Shift.leg(self, trip: Trip) -> Leg {
 
 pub fn Shift.legs(self, trip: Trip) -> List<Leg> { copy @earlier + [@leg(trip)] }
 
-// What the trip earns.
+fn Shift.earlier_points(self) -> Size {
+  claim result == uncut_total(@earlier)
+
+  @earlier.sum(leg => leg.full_points())
+}
+
+// What the trip earns. A late one's half is cut where the shift would otherwise total more than a
+// quicker one that's on time, which would break rules 6 and 11.
 pub fn Shift.points(self, trip: Trip) -> Size {
   claim is_total_of(@earlier + [@leg(trip)], uncut_total(@earlier) + result)
 
+  // A trip that's on time, or has a ride of 50% or more, is never cut.
+  spec driven = @leg(trip)
+  claim if driven.ticks <= driven.limit or driven.jolts <= 100 { result == earnings(driven) }
+
+  // A late trip never earns less than half of what its time and its ride are worth.
+  claim result >= worth(driven.ticks, driven.jolts) / 2
+
+  // Being late never earns more than arriving by the limit with the same ride.
+  claim result <= worth(min(driven.ticks, driven.limit), driven.jolts)
+
   leg = @leg(trip)
+  proof full_total_is_a_floor(@earlier + [leg], allowances(@earlier.size + 1))
+  prove uncut_total(@earlier) == full_total(@earlier)
+  prove uncut_total(@earlier + [leg]) == uncut_total(@earlier) + earnings(leg)
+  prove full_total(@earlier + [leg]) == uncut_total(@earlier) + worth(leg.ticks, leg.jolts)
   if not leg.is_late() { return leg.full_points() }
 
   // Only a ride of under 50% could make it pay to be late.
+  proof half_is_no_more_than_full(leg)
   if leg.late_points() <= leg.full_points() { return leg.late_points() }
-  min(leg.late_points(), least_if_on_time(@earlier, leg, 0))
+  allowed = @earlier.sum(before => before.ticks) + leg.limit
+  prove allowed == allowances(@earlier.size + 1)
+  lowest = lowest_on_time(@legs(trip), allowed)
+  spec at_limit = @earlier + [Leg { ..leg, ticks: leg.limit }]
+  proof on_time_is_a_ceiling(at_limit, @earlier + [leg], allowed, lowest)
+  prove full_total(at_limit) == uncut_total(@earlier) + worth(leg.limit, leg.jolts)
+  min(leg.late_points(), lowest - @earlier_points())
 }
 
 pub fn Shift.total(self, trip: Trip) -> Size {
   claim is_total_of(@earlier + [@leg(trip)], result)
   claim if @after(trip) is none { is_whole_shift(@earlier + [@leg(trip)]) }
 
-  @earlier.sum(leg => leg.full_points()) + @points(trip)
+  @earlier_points() + @points(trip)
 }
 
 pub fn Shift.on_time(self, trip: Trip) -> TripCount {
@@ -158,6 +211,31 @@ pub proof fn better_shift_never_totals_less(
   // The better shift has at least as much time for each trip, so it gets at least as far.
   prove every at in 0..min(better.size, worse.size) { better[at].limit >= worse[at].limit }
   prove better.size >= worse.size
+
+  allowed = allowances(worse.size)
+  last = worse.size - 1
+  if better[last].ticks <= better[last].limit {
+    // The worse shift totals no more than these trips, and the better one no less.
+    both = better[..worse.size]
+    prove both.sum(leg => leg.ticks) <= allowed by { cases worse.size }
+    on_time_is_a_ceiling(both, worse, allowed, worse_total)
+    on_time_trips_are_kept(better, better_total, worse.size)
+  } else {
+    // Both end late on this trip, and any on-time times of the better shift fit the worse one too.
+    prove better.size == worse.size
+    prove every at in 0..worse.size { earnings(better[at]) >= earnings(worse[at]) } by {
+      prove (better[at].ticks > better[at].limit) == (worse[at].ticks > worse[at].limit)
+      earnings_fall(better[at], worse[at])
+    }
+
+    prove uncut_total(better) >= uncut_total(worse)
+    prove every times: List<Ticks> {
+      if fits(times, better, allowed) { worse_total <= total_in(times, better) }
+    } by {
+      prove fits(times, worse, allowed)
+      smoother_earns_more(times, better, worse)
+    }
+  }
 }
 
 // The rest are terms for claims. Their numbers are those in README.md, and don't come from the
@@ -189,26 +267,50 @@ spec fn earnings(leg: Leg) -> Int {
 
 spec fn uncut_total(legs: [Leg]) -> Int { legs.sum(leg => earnings(leg)) }
 
-// `quicker` has the same trips with the same jolts, each of them no slower and on time.
-spec fn is_on_time_version(quicker: [Leg], legs: [Leg]) -> Bool {
-  quicker.size == legs.size and every at, leg in quicker {
-    leg.jolts == legs[at].jolts
-      and leg.ticks <= legs[at].ticks
-      and leg.ticks <= leg.limit
-      and leg.limit == limit_after(quicker[..at])
+// Each trip is given a time that's no slower than its own, and they take `allowed` at most.
+spec fn fits(times: [Ticks], legs: [Leg], allowed: Int) -> Bool {
+  times.size == legs.size
+    and times.sum() <= allowed
+    and every at, leg in legs { times[at] <= leg.ticks }
+}
+
+// What the trips would earn in those times, if they were all on time.
+spec fn total_in(times: [Ticks], legs: [Leg]) -> Int {
+  if times.is_empty() or legs.is_empty() { return 0 }
+  worth(times[0], legs[0].jolts) + total_in(times[1..], legs[1..])
+}
+
+// Some times that fit earn just this total.
+spec fn is_on_time_total(legs: [Leg], allowed: Int, total: Int) -> Bool {
+  any times: List<Ticks> {
+    fits(times, legs, allowed) and total == total_in(times, legs)
   }
 }
 
-// The total is what the trips earn, or what the lowest version of them that's on time does, if
-// that's less.
+// No times that fit earn less than this total.
+spec fn is_at_most_on_time(legs: [Leg], allowed: Int, total: Int) -> Bool {
+  every times: List<Ticks> {
+    if fits(times, legs, allowed) { total <= total_in(times, legs) }
+  }
+}
+
+// The time that the first trips may take between them, for the last of them to be on time.
+spec fn allowances(trips: Int) -> Int {
+  match trips {
+    1 => 1200
+    2 => 2400
+    3 => 3300
+    else => 3900
+  }
+}
+
+// The total is what the trips earn, or the lowest that they'd have earned by being no slower and on
+// time, if that's less.
 spec fn is_total_of(legs: [Leg], total: Int) -> Bool {
+  allowed = allowances(legs.size)
   total <= uncut_total(legs)
-    and (every quicker: List<Leg> {
-      if is_on_time_version(quicker, legs) { total <= uncut_total(quicker) }
-    })
-    and (total == uncut_total(legs) or any quicker: List<Leg> {
-      is_on_time_version(quicker, legs) and total == uncut_total(quicker)
-    })
+    and is_at_most_on_time(legs, allowed, total)
+    and (total == uncut_total(legs) or is_on_time_total(legs, allowed, total))
 }
 
 // The trips go on until the fourth, or until one is late.
