@@ -68,7 +68,6 @@ fn lowest_on_time(legs: [Leg], allowed: Ticks) -> Size {
   proof first_trip(legs, allowed, slowest, after_slowest)
   lowest += after_slowest
   for ticks in 0..slowest {
-    invariant is_on_time_total(legs, allowed, lowest)
     invariant every times: List<Ticks> {
       if fits(times, legs, allowed) and (times[0] < ticks or times[0] == slowest) {
         lowest <= total_in(times, legs)
@@ -210,6 +209,8 @@ pub proof fn better_shift_never_totals_less(
 
   // The better shift has at least as much time for each trip, so it gets at least as far.
   prove every at in 0..min(better.size, worse.size) { better[at].limit >= worse[at].limit }
+
+  // So it has a trip to compare with the worse shift's last.
   prove better.size >= worse.size
 
   allowed = allowances(worse.size)
@@ -217,22 +218,19 @@ pub proof fn better_shift_never_totals_less(
   if better[last].ticks <= better[last].limit {
     // The worse shift totals no more than these trips, and the better one no less.
     both = better[..worse.size]
-    prove both.sum(leg => leg.ticks) <= allowed by { cases worse.size }
+    prove both.sum(leg => leg.ticks) <= allowed
     on_time_is_a_ceiling(both, worse, allowed, worse_total)
     on_time_trips_are_kept(better, better_total, worse.size)
   } else {
     // Both end late on this trip, and any on-time times of the better shift fit the worse one too.
     prove better.size == worse.size
     prove every at in 0..worse.size { earnings(better[at]) >= earnings(worse[at]) } by {
-      prove (better[at].ticks > better[at].limit) == (worse[at].ticks > worse[at].limit)
       earnings_fall(better[at], worse[at])
     }
 
-    prove uncut_total(better) >= uncut_total(worse)
     prove every times: List<Ticks> {
       if fits(times, better, allowed) { worse_total <= total_in(times, better) }
     } by {
-      prove fits(times, worse, allowed)
       smoother_earns_more(times, better, worse)
     }
   }

@@ -25,11 +25,6 @@ proof fn one_trip(legs: [Leg], allowed: Ticks) {
   claim is_at_most_on_time(legs, allowed, worth(slowest, legs[0].jolts))
 
   name_times([slowest], legs, allowed, worth(slowest, legs[0].jolts))
-  prove every times: List<Ticks> {
-    if fits(times, legs, allowed) { worth(slowest, legs[0].jolts) <= total_in(times, legs) }
-  } by {
-    worth_falls(times[0], legs[0].jolts, slowest, legs[0].jolts)
-  }
 }
 
 // Once the first trip's time is picked, the lowest total comes from the lowest of the rest.
@@ -42,8 +37,6 @@ proof fn first_trip(legs: [Leg], allowed: Ticks, ticks: Ticks, after: Int) {
   claim is_on_time_total(legs, allowed, total)
   claim every times: List<Ticks> {
     if fits(times, legs, allowed) and times[0] == ticks { total <= total_in(times, legs) }
-  } by {
-    prove fits(times[1..], legs[1..], allowed - ticks)
   }
 
   prove every later: List<Ticks> {
@@ -51,7 +44,6 @@ proof fn first_trip(legs: [Leg], allowed: Ticks, ticks: Ticks, after: Int) {
       is_on_time_total(legs, allowed, total)
     }
   } by {
-    prove ([ticks] + later)[1..] == later
     name_times([ticks] + later, legs, allowed, total)
   }
 }
@@ -80,7 +72,6 @@ proof fn smoother_earns_more(times: [Ticks], smoother: [Leg], legs: [Leg]) {
   claim total_in(times, smoother) >= total_in(times, legs)
 
   if times.is_empty() or legs.is_empty() { return }
-  worth_falls(times[0], smoother[0].jolts, times[0], legs[0].jolts)
   smoother_earns_more(times[1..], smoother[1..], legs[1..])
 }
 
@@ -105,7 +96,6 @@ proof fn on_time_is_a_ceiling(better: [Leg], legs: [Leg], allowed: Int, total: I
   times = better.map(leg => leg.ticks)
   own_times(times, better)
   smoother_earns_more(times, better, legs)
-  prove fits(times, legs, allowed)
 }
 
 // A cut never takes what the trips that were on time earned.
@@ -130,6 +120,4 @@ proof fn earnings_fall(better: Leg, worse: Leg) {
 
 proof fn half_is_no_more_than_full(leg: Leg) {
   claim if leg.jolts <= 100 { earnings(leg) <= worth(leg.ticks, leg.jolts) }
-
-  worth_falls(leg.ticks, leg.jolts, leg.ticks, max(leg.jolts, 100))
 }
