@@ -1,10 +1,7 @@
 # Notes
 
 ## Open questions
-- Should being late ever pay more than being on time? Below a ride of 50%, half the points for time
-  can: a first trip with a ride of 40% earns 200 at 2:00.0, and would earn 249 at 2:00.1. That breaks
-  rules 6 and 11, which the ticket on late trips doesn't name. For now they win, just where they
-  clash with it, so that trip earns 200. To always pay the half, both would need an exception.
+None.
 
 ## Rules that must always hold
 1. No two vehicles ever share a cell, and none leaves the six lanes.
@@ -55,7 +52,8 @@
 - Those costs go by the real speed and not the gear: over 20 km/h is a cruise, and over 40 a rush.
 - A late trip earns half its points for time, rounded down. That's cut only as far as it takes for
   the shift to total no more than any quicker one with the same jolts, in which this trip is on time.
-  The quicker one may save its time on earlier trips, and its later trips count for nothing.
+  The quicker one may save its time on earlier trips, and its later trips count for nothing. Being
+  late never pays, so rules 6 and 11 have no exception.
 - A late trip's results say so if its half was cut.
 - The four stars take 250, 400, 600 and 800 points. A late trip's go by the points that it earns.
 - The best score of a single trip is kept only while you retry one jam. A shift's trips have none.
