@@ -1088,3 +1088,31 @@ test "five records fit the briefing, and the summary along with why a shift isn'
     )
   }
 }
+
+test "letters and Enter do nothing in the first second of a shift's results, then or later" {
+  var game = Game.on_shift(7)
+  game.arrive_at(641, 18)
+  game.wait(3)
+  game.press("qrn{enter}")
+  expect not game.session.has_quit() and game.style_of("N to drive on") == Style { dim: true }
+  game.wait(20)
+  game.expect_all(["At the hospital", "Score    786 "])
+  expect not game.session.has_quit() and game.style_of("N to drive on") == Style { bold: true }
+  game.press("n")
+  game.expect_all(["Broken back", "Left     2:55.9"])
+}
+
+test "S and Q wait for a second at a single trip's results, and Ctrl-C doesn't" {
+  var game = Game(7)
+  game.arrive_at(641, 18)
+  game.wait(5)
+  var interrupted = copy game
+  interrupted.press("\x03")
+  expect interrupted.session.has_quit()
+
+  game.press("sq")
+  expect not game.session.has_quit() and game.screen().contains("Score    786 ")
+  game.wait(10)
+  game.press("s")
+  expect game.app == Game.at_shift(7).app
+}
