@@ -1,9 +1,12 @@
 // These tests run the real main on a fake terminal. Time is simulated, so waiting takes no time.
 import sockets { FakeSignals }
 import system { FakeDisk, FakeEnv, FakeLog, FakeStdin, FakeStdout }
+import tasks
 import unix { FakeTerminal }
 import extra/tui { Pane }
+import ./app { about_to_arrive_late }
 import ./records { Record }
+import ./records_file { add_slowly }
 
 with Env = FakeEnv { vars: Map(), arguments: ["--jam", "1"] },
   Fs, Disk, FileInfo, FileControl = FakeDisk.new(),
@@ -132,4 +135,27 @@ test "the records come from the file that's given, or else the home folder, or e
   Stdin.after(1s, "s")
   Stdin.after(2s, "q")
   expect main() == 0 and Stdout.out.contains(shown)
+}
+
+// Plays on from a tenth of a second before a shift ends, while another program holds the records.
+fn finish_while_held(held_for: Duration, added: Record) -> ui.Ending {
+  var app = about_to_arrive_late()
+  (ending, _) = tasks.all(
+    () => run_on_screen(edit app, RecordsFile { path: "records" }),
+    () => add_slowly("records", added, held_for),
+  )
+
+  ending
+}
+
+test "the results' first second begins when they come up, however long the save took" {
+  run_as_written()
+  held_ms = each(100, 700, 1200, 2000)
+  for at in 150..held_ms + 1000 by 100 { Stdin.after(Duration.from_ms(at), "q") }
+
+  // The first key that counts says how the game ends.
+  (key, ending) = each(("q", ui.Ending.quit), ("", ui.Ending.interrupted))
+  Stdin.after(Duration.from_ms(held_ms + 1100), "{key}\x03")
+  other = Record { total: 500, shift: 9, on_time: 1 }
+  expect finish_while_held(Duration.from_ms(held_ms), other) == ending
 }

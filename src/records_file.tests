@@ -169,3 +169,13 @@ test "a game that's killed at any point of a save leaves the old records or the 
     check_all_or_nothing("20", reads: [""])
   })
 }
+
+// Stands in for another program, which is stuck for this long as it adds a record.
+pub fn add_slowly(path: Path, record: Record, delay: Duration) {
+  io.update(path, found => {
+    _ = tasks.sleep(delay)
+    var held = decode(found else [])
+    _ = held.add(record)
+    concat([json.encode(held)])
+  })
+}

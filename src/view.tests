@@ -1116,3 +1116,43 @@ test "S and Q wait for a second at a single trip's results, and Ctrl-C doesn't" 
   game.press("s")
   expect game.app == Game.at_shift(7).app
 }
+
+type Letter = Char where it is 'a'..='z' | 'A'..='Z'
+type Slip = letter(Letter) | enter | shrink | grow
+type Instant = Int where 0 <= it < 1000
+type Arrival = single_trip | first_trip | last_trip | unsaved_last_trip
+
+// Each slip comes at its own millisecond. Then every letter is tried, at the last one.
+test "whatever is pressed in the first second of any results, the game goes on as if it wasn't" (
+  arrival: Arrival,
+  slips: List<(Instant, Slip)>,
+) {
+  set_time_limit(120s)
+  var game = if arrival is :single_trip { Game(7) } else { Game.on_shift(7) }
+  if arrival is :unsaved_last_trip { Fs.files["records"] = copy "hello".bytes }
+  game.arrive_at(if arrival is :single_trip | :first_trip { 600 } else { 1201 })
+  if arrival is :unsaved_last_trip { Fs.files["records"] = [] }
+  var untouched = copy game, now = 0
+  changes = Fs.changes_tried
+  for (at, slip) in slips.sorted_by(timed => timed.0) {
+    game.session.advance(Duration.from_ms(at - now))
+    now = at
+    match slip {
+      :letter(letter) => game.press("{letter}")
+      :enter => game.press(enter)
+      :shrink => game.resize((40, 10))
+      :grow => game.resize((80, 24))
+    }
+  }
+
+  game.session.advance(Duration.from_ms(999 - now))
+  game.press("abcdefghijklmnopqrstuvwxyzNQRS{enter}")
+  expect not game.session.has_quit()
+  game.session.advance(1ms)
+  game.resize((80, 24))
+  untouched.wait(10)
+  expect game.frame().runs() == untouched.frame().runs() and game.app == untouched.app
+  expect not game.session.has_quit() and Fs.changes_tried == changes
+  game.press("q")
+  expect game.session.has_quit()
+}
