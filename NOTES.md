@@ -21,6 +21,7 @@ None.
     finish together.
 13. A trip that's on time earns its points for time times its ride, and a late one never earns less
     than half of that.
+14. No letter pressed in the results' first second closes them, or ends the game or the shift.
 
 ## Other rules
 - The hospital is 120 cells away, shown as 600 m, and reaching its row in any lane ends the trip.
@@ -60,7 +61,8 @@ None.
 - A vehicle that moved in the last tenth of a second is drawn halfway. Changing lanes ends that.
 - A terminal that's too small pauses the trip.
 - Q pauses while driving, as P does. It quits at once at a briefing, in a pause, at the results, at a
-  shift's summary and in a terminal that's too small.
+  shift's summary and in a terminal that's too small, except in the results' first second.
+- That second begins once any save is over, and goes on in a terminal that's too small.
 - The opening briefing has the game's title. Once driving has begun, a pause is titled "Paused",
   whatever caused it, and has the same help and keys. The help explains gray marks and trucks.
 - The briefings, a pause, the results and the summary fit whole at 75 by 22. Beside them, each line

@@ -19,6 +19,8 @@ pub type App {
   pub readonly score_to_beat: Size? = none,
   // This is none for a single trip.
   pub readonly shift: Shift? = none,
+  // Says that the results have been up for long enough to take keys.
+  pub readonly are_results_ready: Bool = false,
   pub readonly is_at_summary: Bool = false,
   // The records, as they were when the shift was opened or saved.
   pub listing: Listing = Listing {},
@@ -62,6 +64,11 @@ fn App.in_shift(take current: Shift) -> App {
 
 // Goes to the shift's briefing.
 pub fn App.open_shift(edit self, number: shift.Number) { self = App.in_shift(Shift.new(number)) }
+
+// The results come up by themselves, so for a moment the player may still be pressing keys.
+pub fn App.has_just_arrived(self) -> Bool { @trip.has_arrived() and not @are_results_ready }
+
+pub fn App.make_results_ready(edit self) { @are_results_ready = true }
 
 // Says whether a shift's last trip has arrived.
 pub fn App.is_shift_over(self) -> Bool {

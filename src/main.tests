@@ -110,8 +110,8 @@ test "a shift is saved in the home folder" {
   Env.arguments = ["--shift", "7"]
   Stdin.after(1s, "\r")
 
-  // With no key, the first trip arrives at 7:20.5.
-  Stdin.after(442s, "q")
+  // With no key, the first trip arrives at 7:20.5, and its results take keys a second later.
+  Stdin.after(443s, "q")
   expect main() == 0 and Fs.files.keys() == ["/home/ada/.make-way-records"]
   expect RecordsFile { path: "/home/ada/.make-way-records" }.read().records.best
     == [Record { total: 68, shift: 7, on_time: 0 }]

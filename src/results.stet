@@ -52,7 +52,7 @@ pub fn show(app: App) {
     if app.shift is some(current) { show_standing(current, app.trip) }
   })
 
-  ui.label(keys(app), style: strong, align: :center)
+  ui.label(keys(app), style: if app.has_just_arrived() { faint } else { strong }, align: :center)
 }
 
 fn keys(app: App) -> Str {

@@ -14,6 +14,9 @@ import ./trip { Command }
 
 const min_columns = scene.width + dashboard.width
 
+// How long the results ignore letters and Enter.
+const slip_time = 1s
+
 const driving_keys: List<(Key, Command)> = [
   (:left, :steer(:left)),
   (:right, :steer(:right)),
@@ -33,6 +36,7 @@ fn is_pressed(key: Key) -> Bool {
 // This runs again after every key or timer, so change the state only inside a handler, such as
 // `if ui.is_pressed(…)` or `if ui.every(…)`.
 pub fn show(edit app: App, file: RecordsFile) {
+  if app.has_just_arrived() { ignore_slips(edit app) }
   ui.with_size((columns, rows) => {
     if columns < min_columns or rows < scene.min_height { return ask_for_room(edit app) }
     show_trip(app)
@@ -54,6 +58,22 @@ pub fn show(edit app: App, file: RecordsFile) {
 pub fn open_shift(edit app: App, number: shift.Number, file: RecordsFile) {
   app.open_shift(number)
   app.listing = file.read()
+}
+
+// This takes the keys before any screen can, including the one for a terminal that's too small.
+fn ignore_slips(edit app: App) {
+  ui.intercept_keys(event => event is :key(:char(_) | :enter, :plain))
+  if ui.after("slips", slip_time) { app.make_results_ready() }
+}
+
+// Saves the shift if it's over.
+fn save(edit app: App, file: RecordsFile) {
+  record = app.record() else return
+  app.listing = file.add(record)
+
+  // A save may have to wait. This keeps that time out of the timers, which would otherwise be due
+  // at once, and let through the keys that were pressed meanwhile.
+  ui.repaint()
 }
 
 fn quit_on_q() {
@@ -166,6 +186,6 @@ fn drive(edit app: App, file: RecordsFile) {
   if is_pressed(:char('p')) or is_pressed(:char('q')) { app.pause() }
   if ui.every("tick", tick_length) {
     app.tick()
-    if app.record() is some(record) { app.listing = file.add(record) }
+    save(edit app, file)
   }
 }

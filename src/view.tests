@@ -65,6 +65,13 @@ fn Game.wait(edit self, ticks: Int) {
   }
 }
 
+// Draws the results, and lets their first second go by.
+fn Game.wait_for_keys(edit self) {
+  _ = @screen()
+  @session.advance(1s)
+  _ = @screen()
+}
+
 // Lets the ambulance roll to the hospital. The screen is only drawn at the end, to save time.
 fn Game.arrive(edit self, uses_siren: Bool = true) {
   while not @app.trip.has_arrived() {
@@ -72,7 +79,7 @@ fn Game.arrive(edit self, uses_siren: Bool = true) {
     @app.tick()
   }
 
-  _ = @screen()
+  @wait_for_keys()
 }
 
 test "the arrows steer, speed up and brake" {
@@ -675,7 +682,7 @@ fn Game.wait_until(edit self, tick: Int) {
 
 // Drives on an empty road, to arrive at this tick with this many jolts before they're counted. It
 // stands still at first, and then cruises for 48.5 s, where each swerve is one jolt.
-fn Game.arrive_at(edit self, ticks: Int, jolts: Int = 0) {
+fn Game.just_arrive_at(edit self, ticks: Int, jolts: Int = 0) {
   swap_traffic(edit @app, empty_road())
   @press(down)
   @wait_until(ticks - 485)
@@ -687,6 +694,11 @@ fn Game.arrive_at(edit self, ticks: Int, jolts: Int = 0) {
 
   @wait_until(ticks)
   expect @app.trip.has_arrived()
+}
+
+fn Game.arrive_at(edit self, ticks: Int, jolts: Int = 0) {
+  @just_arrive_at(ticks, jolts)
+  @wait_for_keys()
 }
 
 test "the time left turns yellow at 15 s and then says LATE, and a late trip earns half" {
@@ -711,6 +723,7 @@ test "the time left turns yellow at 15 s and then says LATE, and a late trip ear
     "68  late, so half of 136",
     "Total    68 ",
   ])
+  game.wait_for_keys()
   game.press("q")
   expect game.session.has_quit()
   var next = Game.at_shift(7)
@@ -1091,7 +1104,7 @@ test "five records fit the briefing, and the summary along with why a shift isn'
 
 test "letters and Enter do nothing in the first second of a shift's results, then or later" {
   var game = Game.on_shift(7)
-  game.arrive_at(641, 18)
+  game.just_arrive_at(641, 18)
   game.wait(3)
   game.press("qrn{enter}")
   expect not game.session.has_quit() and game.style_of("N to drive on") == Style { dim: true }
@@ -1104,7 +1117,7 @@ test "letters and Enter do nothing in the first second of a shift's results, the
 
 test "S and Q wait for a second at a single trip's results, and Ctrl-C doesn't" {
   var game = Game(7)
-  game.arrive_at(641, 18)
+  game.just_arrive_at(641, 18)
   game.wait(5)
   var interrupted = copy game
   interrupted.press("\x03")
@@ -1130,7 +1143,7 @@ test "whatever is pressed in the first second of any results, the game goes on a
   set_time_limit(120s)
   var game = if arrival is :single_trip { Game(7) } else { Game.on_shift(7) }
   if arrival is :unsaved_last_trip { Fs.files["records"] = copy "hello".bytes }
-  game.arrive_at(if arrival is :single_trip | :first_trip { 600 } else { 1201 })
+  game.just_arrive_at(if arrival is :single_trip | :first_trip { 600 } else { 1201 })
   if arrival is :unsaved_last_trip { Fs.files["records"] = [] }
   var untouched = copy game, now = 0
   changes = Fs.changes_tried
