@@ -19,7 +19,7 @@ const down = "\x1b[B"
 const right = "\x1b[C"
 const left = "\x1b[D"
 
-type Game { app: App, session: ui.Session }
+type Game { app: App, session: ui.Session, file: RecordsFile = file() }
 
 fn Game.at_briefing(number: u32 = 1) -> Game {
   var game = Game { app: App.new(number), session: ui.Session.new((80, 24)) }
@@ -34,7 +34,7 @@ fn Game.new(number: u32 = 1) -> Game {
 }
 
 fn Game.frame(edit self) -> Frame {
-  @session.render((edit provider) => with ui.View = edit provider { show(edit @app, file()) })
+  @session.render((edit provider) => with ui.View = edit provider { show(edit @app, @file) })
 }
 
 // At 80 columns, there are two blank ones to the left of the road. This leaves them out.
@@ -655,15 +655,15 @@ test "at any size, the briefing covers whole lines of the dashboard" (
   expect game.read_dialog((width, height)) == opening
 }
 
-fn Game.at_shift(number: u32) -> Game {
-  var game = Game.at_briefing()
-  open_shift(edit game.app, number, file())
+fn Game.at_shift(number: u32, kept_in: RecordsFile = file()) -> Game {
+  var game = Game { ..Game.at_briefing(), file: kept_in }
+  open_shift(edit game.app, number, kept_in)
   _ = game.screen()
   game
 }
 
-fn Game.on_shift(number: u32) -> Game {
-  var game = Game.at_shift(number)
+fn Game.on_shift(number: u32, kept_in: RecordsFile = file()) -> Game {
+  var game = Game.at_shift(number, kept_in)
   game.press(enter)
   game
 }
@@ -1168,4 +1168,13 @@ test "whatever is pressed in the first second of any results, the game goes on a
   expect not game.session.has_quit() and Fs.changes_tried == changes
   game.press("q")
   expect game.session.has_quit()
+}
+
+fn file_in_folder() -> RecordsFile { RecordsFile { path: "a/b" } }
+
+test "the last trip's results say that the shift wasn't saved, and why" {
+  var game = Game.on_shift(7, file_in_folder())
+  game.arrive_at(1506, 10)
+  why = "the records file can't be used: no such file or folder"
+  expect game.read_dialog((75, 22)).ends_with("The shift is over Not saved: {why}. {late_keys}")
 }
