@@ -1,4 +1,5 @@
 // A Session runs the view with no terminal.
+import io
 import random
 import system { FakeDisk }
 import extra/tui { Frame, Style }
@@ -1177,4 +1178,64 @@ test "the last trip's results say that the shift wasn't saved, and why" {
   game.arrive_at(1506, 10)
   why = "the records file can't be used: no such file or folder"
   expect game.read_dialog((75, 22)).ends_with("The shift is over Not saved: {why}. {late_keys}")
+}
+
+// What can be wrong as a shift is saved, and what the player should be told.
+table Trouble | why: Str {
+  no_folder   | "the records file can't be used: no such file or folder"
+  damaged     | "the records file is damaged, or holds something else"
+  unreadable  | "the records file can't be used: access is denied"
+  disk_full   | "the records file can't be used: the disk is full"
+}
+
+// Has the trouble with a/b last while `play` runs. The file has to come through it untouched.
+fn with_trouble(trouble: Trouble?, play: fn()) {
+  kind = trouble else return play()
+  sound = io.read("a/b")
+  match kind {
+    :no_folder => io.rename("a", "away")
+    :damaged => io.save("a/b", "hello")
+    :unreadable => Fs.denied = ["a/b"]
+    :disk_full => Fs.free_bytes = 0
+  }
+
+  before = copy Fs.files
+  play()
+  expect Fs.files == before
+  match kind {
+    :no_folder => io.rename_new("away", "a")
+    :damaged => io.save("a/b", sound)
+    :unreadable => Fs.denied = []
+    :disk_full => Fs.free_bytes = 1_000_000
+  }
+}
+
+// The whole dialog fits the smallest terminal, and says "Not saved" just if there was trouble.
+fn Game.expect_told(edit self, trouble: Trouble?) {
+  shown = @read_dialog((75, 22))
+  expect shown.ends_with("Q to quit") and not shown.contains("…")
+  expect shown.count("Not saved") == if trouble is none { 0 } else { 1 }
+  if trouble is some(kind) { expect shown.contains("Not saved: {kind.why}. ") }
+}
+
+test "however a shift ends, its last results and its summary say whether it was saved, and why" {
+  set_time_limit(120s)
+  Fs.files["a/b"] = []
+  trouble: Trouble? = if each(false, true) { each(Trouble.all) } else { none }
+  (trips_before, ticks, jolts) = each((0, 1360, 230), (1, 1801, 0), (3, 600, 0))
+  with_trouble(trouble, () => {
+    var game = Game.on_shift(7, file_in_folder())
+    for _ in 0..trips_before {
+      game.arrive_at(600)
+      game.expect_told(none)
+      game.press("n")
+    }
+
+    game.arrive_at(ticks, jolts)
+    game.expect_told(trouble)
+    game.press("n")
+    game.expect_told(trouble)
+  })
+
+  expect file_in_folder().read().records.best.size == if trouble is none { 1 } else { 0 }
 }
