@@ -22,6 +22,8 @@ None.
 13. A trip that's on time earns its points for time times its ride, and a late one never earns less
     than half of that.
 14. No letter pressed in the results' first second closes them, or ends the game or the shift.
+15. While a finished shift's save has failed, its last results and its summary both say so, with a
+    true reason.
 
 ## Other rules
 - The hospital is 120 cells away, shown as 600 m, and reaching its row in any lane ends the trip.

@@ -1,7 +1,7 @@
 // A sitting at the game. This module knows nothing about the screen.
 import ./jam
 import ./records { Record }
-import ./records_file { Listing }
+import ./records_file { Listing, Problem }
 import ./road { Cell, Road, is_within_a_step }
 import ./shift { Shift }
 import ./trip { Command, Trip }
@@ -88,6 +88,11 @@ pub fn App.record(self) -> Record? {
   current = try @shift
   if not @is_shift_over() { return none }
   Record { total: current.total(@trip), shift: current.number, on_time: current.on_time(@trip) }
+}
+
+// Returns why a shift that's over isn't saved. Until then, any problem is just the briefing's.
+pub fn App.save_problem(self) -> Problem? {
+  if @is_shift_over() { @listing.problem } else { none }
 }
 
 pub fn App.open_summary(edit self) {

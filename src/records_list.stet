@@ -2,7 +2,7 @@
 import extra/term_ui as ui
 import extra/tui { Run }
 import ./dashboard { bad, faint, good }
-import ./records_file { Listing }
+import ./records_file { Listing, Problem }
 import ./shift { trip_count }
 
 // If there was a problem with the file, it's shown after `trouble`.
@@ -16,8 +16,12 @@ pub fn show(listing: Listing, trouble: Str) {
       }
     })
 
-    if listing.problem is some(problem) { ui.text("{trouble}: {problem.why()}.", style: bad) }
+    if listing.problem is some(problem) { show_problem(problem, trouble) }
   })
+}
+
+pub fn show_problem(problem: Problem, trouble: Str) {
+  ui.text("{trouble}: {problem.why()}.", style: bad)
 }
 
 fn show_rows(listing: Listing) {

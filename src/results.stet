@@ -4,6 +4,7 @@ import extra/tui { Run }
 import ./ambulance { Jolts }
 import ./app { App }
 import ./dashboard { bad, faint, good, reading, signal, strong }
+import ./records_list
 import ./score { Stars, max_stars }
 import ./shift { Shift }
 import ./trip { Trip }
@@ -52,6 +53,7 @@ pub fn show(app: App) {
     if app.shift is some(current) { show_standing(current, app.trip) }
   })
 
+  if app.save_problem() is some(problem) { records_list.show_problem(problem, "Not saved") }
   ui.label(keys(app), style: if app.has_just_arrived() { faint } else { strong }, align: :center)
 }
 
