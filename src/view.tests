@@ -1239,3 +1239,14 @@ test "however a shift ends, its last results and its summary say whether it was 
 
   expect file_in_folder().read().records.best.size == if trouble is none { 1 } else { 0 }
 }
+
+test "the briefing warns that a shift can't be saved just if the folder is missing, and makes none" {
+  has_folder = each(false, true)
+  if has_folder { Fs.folders["a"] = true }
+  var game = Game.at_shift(7, file_in_folder())
+  warning = "This shift can't be saved: the records file's folder is missing."
+  said = if has_folder { "No records yet" } else { warning }
+  expect game.read_dialog((75, 22)) == "Shift 7 {shift_help}{said} Enter to drive · Q to quit"
+  game.press("q")
+  expect game.session.has_quit() and Fs.changes_tried == 0 and Fs.is_folder("a") == has_folder
+}
