@@ -179,3 +179,21 @@ pub fn add_slowly(path: Path, record: Record, delay: Duration) {
     concat([json.encode(held)])
   })
 }
+
+test "wherever the file is to go, a missing folder is reported by a read just as by a save"
+    with Fs, Disk, FileInfo, FileControl = FakeDisk.new() {
+  io.make_folders("here/inner")
+  Fs.files["file"] = []
+  file_details.make_symlink("here", at: "link")
+  file_details.make_symlink("gone", at: "broken")
+  top: Path = each(".", "here", "link", "gone", "broken", "file", "/here/here", "/gone")
+  folder: Path = each(top, "{top}/inner")
+  is_there = io.stat(folder)?.kind == :folder
+  kept = RecordsFile { path: "{folder}/records" }
+  changes = Fs.changes_tried
+  warning = kept.read().problem
+  expect Fs.changes_tried == changes
+  expect warning?.why() == if is_there { none } else { "the records file's folder is missing" }
+  expect kept.add(record(68, 7)).problem == warning
+  expect (io.stat(folder)?.kind == :folder) == is_there
+}
