@@ -74,7 +74,9 @@ None.
 - N at a summary opens shift N+4, even if the shift ended early.
 - The records are read each time a shift's briefing opens, and again as the shift is saved, so they
   include those of other games. A briefing says so if they can't be read.
+- A file in the folder's place counts as a missing folder. If the records file is a link, the briefing
+  looks only at the link's own folder.
 - A shift that isn't saved isn't listed or marked among the records, and isn't saved later.
-- A save waits up to 10 s for another game's, and then gives up. It makes no missing folder.
+- A save waits up to 10 s for another game's, and then gives up.
 - A records file counts as damaged if it isn't a list of records that keeps their rules. An edit that
   leaves such a list, as by changing a digit, isn't noticed.

@@ -79,7 +79,13 @@ pub fn show_shift(listing: Listing) {
       + "The total is the sum of the points earned."
   )
 
-  records_list.show(listing, trouble: "No records to show")
+  trouble = if listing.problem == :no_folder {
+    "This shift can't be saved"
+  } else {
+    "No records to show"
+  }
+
+  records_list.show(listing, trouble)
   ui.label("Enter to drive · Q to quit", style: strong, align: :center)
 }
 

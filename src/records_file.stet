@@ -3,6 +3,7 @@ import file_details
 import io
 import json
 import system { FsError }
+import unix { FileInfo }
 import ./records { Record, Records }
 
 // Five records take a few hundred bytes, so a file that's larger than this holds something else.
@@ -11,7 +12,7 @@ const max_bytes = 65_536
 // How long a save waits for another game's.
 const time_to_wait = 10s
 
-pub type Problem = no_home | not_records | disk(FsError)
+pub type Problem = no_home | no_folder | not_records | disk(FsError)
 
 // What was found in the file. `new` is a record that has just been put among them.
 pub data Listing { records: Records = Records.new(), new: Record? = none, problem: Problem? = none }
@@ -37,11 +38,17 @@ pub fn RecordsFile.add(self, record: Record) -> Listing {
 fn load(path: Path) -> Records fails Problem {
   // To read a pipe or a terminal could take forever.
   contents = file_details.open_regular_file(path).read_all(max_bytes) catch io.Error(e) {
+    if e.reason is :missing | :not_folder and is_folder_missing(path) { fail Problem.no_folder }
     if e.reason is :missing { return Records.new() }
     fail problem_of(e)
   }
 
   decode(contents)
+}
+
+// The limits in package.stet list the file and not its folder, which can only be reached this way.
+fn is_folder_missing(path: Path) -> Bool {
+  FileInfo.open_parent(path, :read) is :failed(:missing | :not_folder)
 }
 
 fn save(path: Path, record: Record) -> Listing fails Problem {
@@ -75,6 +82,7 @@ fn problem_of(e: io.Error) -> Problem {
 pub fn Problem.why(self) -> Text {
   match self {
     :no_home => "there's no home folder, so name a file with --records"
+    :no_folder => "the records file's folder is missing"
     :not_records => "the records file is damaged, or holds something else"
     :disk(:busy) => "another game or program is holding the records file"
     :disk(reason) => "the records file can't be used: {reason}"

@@ -70,7 +70,7 @@ test "a file that can't be read, or isn't a file, is left untouched"
   Fs.denied = ["records"]
   expect file().add(record(99, 1)) == Listing { problem: :disk(:denied) }
   expect RecordsFile { path: "folder" }.add(record(99, 1)) == Listing { problem: :disk(:is_folder) }
-  expect RecordsFile { path: "gone/records" }.add(record(99, 1)).problem == :disk(:missing)
+  expect RecordsFile { path: "gone/records" }.add(record(99, 1)).problem == :no_folder
   expect RecordsFile { path: none }.add(record(99, 1)) == Listing { problem: :no_home }
   expect Fs.files["records"] == one_record.bytes and Fs.files.size == 2
 }

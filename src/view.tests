@@ -1176,13 +1176,13 @@ fn file_in_folder() -> RecordsFile { RecordsFile { path: "a/b" } }
 test "the last trip's results say that the shift wasn't saved, and why" {
   var game = Game.on_shift(7, file_in_folder())
   game.arrive_at(1506, 10)
-  why = "the records file can't be used: no such file or folder"
+  why = "the records file's folder is missing"
   expect game.read_dialog((75, 22)).ends_with("The shift is over Not saved: {why}. {late_keys}")
 }
 
 // What can be wrong as a shift is saved, and what the player should be told.
 table Trouble | why: Str {
-  no_folder   | "the records file can't be used: no such file or folder"
+  no_folder   | "the records file's folder is missing"
   damaged     | "the records file is damaged, or holds something else"
   unreadable  | "the records file can't be used: access is denied"
   disk_full   | "the records file can't be used: the disk is full"

@@ -15,8 +15,8 @@ fn wait_for(terminal: net.Conn, edit screen: tui.Pane, text: Str) {
   }
 }
 
-fn main() {
-  program = settings.program("PROGRAM") else panic("PROGRAM isn't set")
+// In each step, it waits for the screen to show the text, and then types the keys.
+fn play(command: exec.Command, steps: [(Str, Str)]) {
   options = exec.Start {
     input: :terminal,
     output: :terminal,
@@ -25,18 +25,24 @@ fn main() {
     input_permit: exec.any_input(),
   }
 
-  :started(child) = exec.start(program, options) else panic("it didn't start")
+  :started(child) = exec.start(command, options) else panic("it didn't start")
   terminal = Exec.stream(child, :input) else panic("it has no terminal")
   var screen = tui.Pane.new(80, 24, 0)
-  wait_for(terminal, edit screen, "Enter to drive")
-  terminal.add("\r".bytes)
-  wait_for(terminal, edit screen, "█+█")
-  wait_for(terminal, edit screen, "20 km/h")
-  terminal.add("q".bytes)
-  wait_for(terminal, edit screen, "Paused")
-  terminal.add("q".bytes)
+  for (text, keys) in steps {
+    wait_for(terminal, edit screen, text)
+    terminal.add(keys.bytes)
+  }
 
   // Read to the end, since it can't end while the terminal's buffer is full.
   while tasks.limit_waits(10s, () => terminal.next()) is not none {}
   if not exec.wait_for_end(child) is :exited(0) { panic("it didn't end cleanly") }
+}
+
+fn main() {
+  program = settings.text("PROGRAM") else panic("PROGRAM isn't set")
+  play("{program}", [("Enter to drive", "\r"), ("█+█", ""), ("20 km/h", "q"), ("Paused", "q")])
+
+  // Only the built program shows that its limits let it look for the folder.
+  play("{program} --shift 7 --records a/b", [("folder is missing", "q")])
+  play("{program} --shift 7 --records b", [("No records yet", "q")])
 }
