@@ -1250,3 +1250,47 @@ test "the briefing warns that a shift can't be saved just if the folder is missi
   game.press("q")
   expect game.session.has_quit() and Fs.changes_tried == 0 and Fs.is_folder("a") == has_folder
 }
+
+const retry_key = "Enter to try saving again"
+
+test "Enter tries the save again, which works once the folder has been made" {
+  var game = Game.on_shift(7, file_in_folder())
+  game.arrive_at(1506, 10)
+  unsaved = "Not saved: the records file's folder is missing. {retry_key} {late_keys}"
+  expect game.read_dialog((75, 22)).ends_with(unsaved)
+  game.press(enter)
+  expect game.read_dialog((75, 22)).ends_with(unsaved) and not Fs.is_folder("a")
+
+  io.make_folders("a")
+  game.press(enter)
+  expect game.read_dialog((75, 22)).ends_with("The shift is over {late_keys}")
+  expect file_in_folder().read().records.best == [Record { total: 199, shift: 7, on_time: 0 }]
+  game.press("n")
+  changes = Fs.changes_tried
+  for _ in 0..2 {
+    expect game.read_dialog((75, 22)).ends_with("1 199 7 0 of 4 new record! {summary_keys}")
+    game.press(enter)
+  }
+
+  expect Fs.changes_tried == changes
+}
+
+test "a cut trip's results fit with why it's not saved, and Enter saves once the file is removed" {
+  Fs.files["records"] = copy "hello".bytes
+  var game = Game.on_shift(7)
+  game.just_arrive_at(1360, 230)
+  expect game.style_of(retry_key) == Style { dim: true }
+  game.wait_for_keys()
+  expect game.style_of(retry_key) == Style { bold: true }
+  expect game.read_dialog((75, 22)).ends_with(
+    "Score 150 late, so half of 441 cut so that being late doesn't pay "
+      + "Total 150 so far Next The shift is over "
+      + "Not saved: the records file is damaged, or holds something else. {retry_key} {late_keys}"
+  )
+
+  game.press(enter)
+  expect Fs.files["records"] == "hello".bytes
+  io.remove("records")
+  game.press(enter)
+  expect file().read().records.best == [Record { total: 150, shift: 7, on_time: 0 }]
+}
