@@ -5,7 +5,7 @@ import system { FakeDisk }
 import extra/tui { Frame, Style }
 import ./app { swap_traffic }
 import ./players { jolt_each_way }
-import ./records { Record }
+import ./records { Record, Records }
 import ./road { Road }
 import ./sight { Sight, Vehicle, vehicles_on }
 import ./sketch { empty_road, road_with_one_car }
@@ -1210,11 +1210,13 @@ fn with_trouble(trouble: Trouble?, play: fn()) {
   }
 }
 
-// The whole dialog fits the smallest terminal, and says "Not saved" just if there was trouble.
+// The whole dialog fits the smallest terminal, and says "Not saved" and offers Enter just if there
+// was trouble.
 fn Game.expect_told(edit self, trouble: Trouble?) {
   shown = @read_dialog((75, 22))
   expect shown.ends_with("Q to quit") and not shown.contains("…")
   expect shown.count("Not saved") == if trouble is none { 0 } else { 1 }
+  expect shown.count(retry_key) == shown.count("Not saved")
   if trouble is some(kind) { expect shown.contains("Not saved: {kind.why}. ") }
 }
 
@@ -1293,4 +1295,64 @@ test "a cut trip's results fit with why it's not saved, and Enter saves once the
   io.remove("records")
   game.press(enter)
   expect file().read().records.best == [Record { total: 150, shift: 7, on_time: 0 }]
+}
+
+// Other games' shifts and totals are close to this one's, which is 199 for shift 7.
+type NearShift = Int where 5 <= it <= 11
+type NearTotal = Int where 197 <= it <= 201
+type Turn = try_again(Trouble?) | other_game(NearTotal, NearShift) | to_summary
+
+test "each try goes as if the shift had just ended, and loses no record that it doesn't beat" (
+  first: Trouble,
+  turns: List<Turn>,
+) {
+  set_time_limit(120s)
+  Fs.files["a/b"] = []
+  var game = Game.on_shift(7, file_in_folder())
+  with_trouble(first, () => game.arrive_at(1506, 10))
+  var trouble: Trouble? = first, held = Records.new(), listed = Records.new(), is_new = false
+  for turn in turns + [:try_again(none), :to_summary] {
+    match turn {
+      :other_game(total, number) => {
+        other = Record { total, shift: u32(number), on_time: 1 }
+        _ = file_in_folder().add(other)
+        _ = held.add(other)
+      }
+      :to_summary => if not game.app.is_at_summary { game.press("n") }
+      :try_again(met) => {
+        with_trouble(met, () => game.press(enter))
+        if trouble is not none {
+          listed = held
+          is_new = listed.add(Record { total: 199, shift: 7, on_time: 0 })
+
+          // A total that isn't a record needs nothing written.
+          trouble = if met == :disk_full and not is_new { none } else { met }
+          if trouble is none { held = listed }
+        }
+      }
+    }
+
+    game.wait(1)
+    game.expect_told(trouble)
+    expect file_in_folder().read().records == held
+  }
+
+  var rows = ""
+  for at, record in listed.best {
+    rows.add("{at + 1} {record.total} {record.shift} {record.on_time} of 4 ")
+    if is_new and record.shift == 7 { rows.add("new record! ") }
+  }
+
+  expect game.read_dialog((75, 22)).ends_with("On time {rows}{summary_keys}")
+}
+
+test "R, and N at the summary, give up a shift that isn't saved" {
+  var game = Game.on_shift(7, file_in_folder())
+  game.arrive_at(1506, 10)
+  io.make_folders("a")
+  game.press(each("r", "nr", "nn") + enter)
+  game.arrive_at(600)
+  game.press(enter)
+  game.expect_told(none)
+  expect Fs.files.is_empty()
 }
