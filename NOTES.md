@@ -18,7 +18,7 @@ None.
 11. Arriving sooner or more smoothly on any trip, with the others driven the same, never lowers a
     shift's total.
 12. A saved record is lost only by being beaten, even if the game is killed while saving, or two games
-    finish together.
+    finish together, and however often a save is tried.
 13. A trip that's on time earns its points for time times its ride, and a late one never earns less
     than half of that.
 14. No letter pressed in the results' first second closes them, or ends the game or the shift.
@@ -72,11 +72,11 @@ None.
 - At a shift's briefing, P drives as Enter does, and R does nothing. In a pause, at the results and at
   the summary, R drives the shift's first trip at once, with no briefing.
 - N at a summary opens shift N+4, even if the shift ended early.
-- The records are read each time a shift's briefing opens, and again as the shift is saved, so they
+- The records are read each time a shift's briefing opens, and again at each try to save it, so they
   include those of other games. A briefing says so if they can't be read.
 - A file in the folder's place counts as a missing folder. If the records file is a link, the briefing
   looks only at the link's own folder.
-- A shift that isn't saved isn't listed or marked among the records, and isn't saved later.
+- A shift that isn't saved isn't listed or marked among the records. Only Enter tries again.
 - A save waits up to 10 s for another game's, and then gives up.
 - A records file counts as damaged if it isn't a list of records that keeps their rules. An edit that
   leaves such a list, as by changing a digit, isn't noticed.

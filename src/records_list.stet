@@ -1,6 +1,6 @@
 // The records, as a shift's briefing and its summary show them.
 import extra/term_ui as ui
-import extra/tui { Run }
+import extra/tui { Run, Style }
 import ./dashboard { bad, faint, good }
 import ./records_file { Listing, Problem }
 import ./shift { trip_count }
@@ -22,6 +22,15 @@ pub fn show(listing: Listing, trouble: Str) {
 
 pub fn show_problem(problem: Problem, trouble: Str) {
   ui.text("{trouble}: {problem.why()}.", style: bad)
+}
+
+// Shows the keys of a screen that may say "Not saved". If it does, Enter is offered above the
+// others.
+pub fn show_keys(keys: Str, save_problem: Problem?, style: Style) {
+  ui.column(() => {
+    if save_problem is not none { ui.label("Enter to try saving again", style, align: :center) }
+    ui.label(keys, style, align: :center)
+  })
 }
 
 fn show_rows(listing: Listing) {

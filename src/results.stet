@@ -54,7 +54,8 @@ pub fn show(app: App) {
   })
 
   if app.save_problem() is some(problem) { records_list.show_problem(problem, "Not saved") }
-  ui.label(keys(app), style: if app.has_just_arrived() { faint } else { strong }, align: :center)
+  style = if app.has_just_arrived() { faint } else { strong }
+  records_list.show_keys(keys(app), app.save_problem(), style)
 }
 
 fn keys(app: App) -> Str {

@@ -19,11 +19,8 @@ pub fn show(current: Shift, last: Trip, listing: Listing) {
   })
 
   records_list.show(listing, trouble: "Not saved")
-  ui.label(
-    "R to start the shift over · N for the next shift · Q to quit",
-    style: strong,
-    align: :center,
-  )
+  keys = "R to start the shift over · N for the next shift · Q to quit"
+  records_list.show_keys(keys, listing.problem, strong)
 }
 
 fn columns(passenger: Str, time: Str, ride: Str, points: Str) -> Text {

@@ -76,6 +76,14 @@ fn save(edit app: App, file: RecordsFile) {
   ui.repaint()
 }
 
+fn save_again_on_enter(edit app: App, file: RecordsFile) {
+  // A try saves what the shift earned, and a shift that has been saved isn't saved again.
+  claim before RecordsFile.add(_, record) { last App.record returned found and found == record }
+  claim if old app.listing.problem is none { RecordsFile.add never called }
+
+  if app.save_problem() is not none and is_pressed(:enter) { save(edit app, file) }
+}
+
 fn quit_on_q() {
   if is_pressed(:char('q')) { ui.quit() }
 }
@@ -136,6 +144,7 @@ fn show_shift_briefing(edit app: App, number: shift.Number) {
 fn show_results(edit app: App, file: RecordsFile) {
   dialog("results", "At the hospital", () => {
     results.show(app)
+    save_again_on_enter(edit app, file)
     if app.shift is none { open_shift_on_s(edit app, file) }
     if is_pressed(:char('r')) { app.retry() }
     if is_pressed(:char('n')) {
@@ -149,6 +158,7 @@ fn show_results(edit app: App, file: RecordsFile) {
 fn show_summary(edit app: App, current: Shift, file: RecordsFile) {
   dialog("summary", "Shift {current.number} is over", () => {
     summary.show(current, app.trip, app.listing)
+    save_again_on_enter(edit app, file)
     if is_pressed(:char('r')) { app.retry() }
     if is_pressed(:char('n')) { open_shift(edit app, current.number +% trip_count, file) }
     quit_on_q()

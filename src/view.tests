@@ -752,6 +752,7 @@ test "a shift's dashboard fits the smallest terminal, with a complaint and the l
   expect not game.screen().contains("…")
 }
 
+const retry_key = "Enter to try saving again"
 const summary_keys = "R to start the shift over · N for the next shift · Q to quit"
 
 test "each trip's results give the total so far and what's next, and N drives on to the summary" {
@@ -1076,7 +1077,8 @@ test "with a file that holds something else, the shift plays and the summary say
   expect game.read_dialog((75, 22)).contains("earned. No records to show: {why} Enter")
   game.press(enter)
   game.finish_shift()
-  expect game.read_dialog((75, 22)).ends_with("4 of 4 on time Not saved: {why} {summary_keys}")
+  expect game.read_dialog((75, 22))
+    .ends_with("4 of 4 on time Not saved: {why} {retry_key} {summary_keys}")
   expect Fs.files["records"] == "hello".bytes and Fs.changes_tried == 0
 }
 
@@ -1098,7 +1100,8 @@ test "five records fit the briefing, and the summary along with why a shift isn'
   game.finish_shift()
   for size in usual_sizes {
     expect game.read_dialog(size).ends_with(
-      "4 of 4 on time {rows}Not saved: the records file can't be used: the disk is full. {summary_keys}"
+      "4 of 4 on time {rows}Not saved: the records file can't be used: the disk is full. "
+        + "{retry_key} {summary_keys}"
     )
   }
 }
@@ -1177,7 +1180,8 @@ test "the last trip's results say that the shift wasn't saved, and why" {
   var game = Game.on_shift(7, file_in_folder())
   game.arrive_at(1506, 10)
   why = "the records file's folder is missing"
-  expect game.read_dialog((75, 22)).ends_with("The shift is over Not saved: {why}. {late_keys}")
+  expect game.read_dialog((75, 22))
+    .ends_with("The shift is over Not saved: {why}. {retry_key} {late_keys}")
 }
 
 // What can be wrong as a shift is saved, and what the player should be told.
@@ -1252,8 +1256,6 @@ test "the briefing warns that a shift can't be saved just if the folder is missi
   game.press("q")
   expect game.session.has_quit() and Fs.changes_tried == 0 and Fs.is_folder("a") == has_folder
 }
-
-const retry_key = "Enter to try saving again"
 
 test "Enter tries the save again, which works once the folder has been made" {
   var game = Game.on_shift(7, file_in_folder())
