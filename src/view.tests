@@ -1358,3 +1358,18 @@ test "R, and N at the summary, give up a shift that isn't saved" {
   game.expect_told(none)
   expect Fs.files.is_empty()
 }
+
+test "under a limit on file size, the file is said to be unwritable, and not damaged" {
+  has_file = each(true, false)
+  if has_file { _ = file().add(Record { total: 68, shift: 3, on_time: 0 }) }
+  before = copy Fs.files
+  Fs.max_file_size = 0
+  var game = Game.on_shift(7)
+  game.arrive_at(1506, 10)
+  unsaved = "Not saved: the records file can't be written under the file size limit. {retry_key}"
+  expect game.read_dialog((75, 22)).ends_with("The shift is over {unsaved} {late_keys}")
+  game.press("n")
+  rows = if has_file { "Records Total Shift On time 1 68 3 0 of 4 " } else { "" }
+  expect game.read_dialog((75, 22)).ends_with("0 of 4 on time {rows}{unsaved} {summary_keys}")
+  expect Fs.files == before
+}
