@@ -52,6 +52,9 @@ fn is_folder_missing(path: Path) -> Bool {
 }
 
 fn save(path: Path, record: Record) -> Listing fails Problem {
+  // Only what's read from the file can get it called damaged. A failure to write never does.
+  claim if fails :not_records { load failed :not_records or decode failed :not_records }
+
   // If this isn't a records file, not even a lock is put beside it.
   _ = load(path)
 

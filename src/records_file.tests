@@ -197,3 +197,27 @@ test "wherever the file is to go, a missing folder is reported by a read just as
   expect kept.add(record(68, 7)).problem == warning
   expect (io.stat(folder)?.kind == :folder) == is_there
 }
+
+test "however a write fails, a sound file isn't called damaged"
+    with Fs, Disk, FileInfo, FileControl = FakeDisk.new() {
+  if each(false, true) { Fs.files["records"] = copy one_record.bytes }
+  before = file().read().records
+  Disk.write_at.answer_next(:failed(each(FsError.all)))
+  listing = file().add(record(99, 1))
+  expect listing.problem is some(problem) and not problem.why().contains("damaged")
+  expect listing.records == before and file().read().records == before
+}
+
+test "a file that's spoiled while a save waits is called damaged, however large it is"
+    with Fs, Disk, FileInfo, FileControl = FakeDisk.new() {
+  junk = List.filled(each(1, 100_000), u8('x'))
+  (listing, _) = tasks.all(
+    () => file().add(record(99, 1)),
+    () => io.update("records", _ => {
+      _ = tasks.sleep(1s)
+      copy junk
+    }),
+  )
+
+  expect listing == Listing { problem: :not_records } and Fs.files["records"] == junk
+}
