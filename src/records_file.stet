@@ -12,7 +12,7 @@ const max_bytes = 65_536
 // How long a save waits for another game's.
 const time_to_wait = 10s
 
-pub type Problem = no_home | no_folder | not_records | disk(FsError)
+pub type Problem = no_home | no_folder | not_records | size_limit | disk(FsError)
 
 // What was found in the file. `new` is a record that has just been put among them.
 pub data Listing { records: Records = Records.new(), new: Record? = none, problem: Problem? = none }
@@ -40,7 +40,7 @@ fn load(path: Path) -> Records fails Problem {
   contents = file_details.open_regular_file(path).read_all(max_bytes) catch io.Error(e) {
     if e.reason is :missing | :not_folder and is_folder_missing(path) { fail Problem.no_folder }
     if e.reason is :missing { return Records.new() }
-    fail problem_of(e)
+    fail if e.reason is :too_large { Problem.not_records } else { Problem.disk(e.reason) }
   }
 
   decode(contents)
@@ -67,7 +67,11 @@ fn save(path: Path, record: Record) -> Listing fails Problem {
     listing = Listing { records: held, new: if is_new { record } else { none } }
     if is_new { concat([json.pretty(json.encode(held)), "\n"]) } else { copy contents }
   }) catch io.Error(e) {
-    fail problem_of(e)
+    if e.reason is not :too_large { fail Problem.disk(e.reason) }
+
+    // Either the file has grown too large to be records, or the system won't let it be written.
+    _ = load(path)
+    fail Problem.size_limit
   }
 
   listing
@@ -78,15 +82,12 @@ fn decode(contents: [u8]) -> Records fails Problem {
   json.decode_saved<Records>(contents) catch _ { fail Problem.not_records }
 }
 
-fn problem_of(e: io.Error) -> Problem {
-  if e.reason is :too_large { :not_records } else { :disk(e.reason) }
-}
-
 pub fn Problem.why(self) -> Text {
   match self {
     :no_home => "there's no home folder, so name a file with --records"
     :no_folder => "the records file's folder is missing"
     :not_records => "the records file is damaged, or holds something else"
+    :size_limit => "the records file can't be written under the file size limit"
     :disk(:busy) => "another game or program is holding the records file"
     :disk(reason) => "the records file can't be used: {reason}"
   }
