@@ -2,10 +2,12 @@
 import io
 import random
 import system { FakeDisk }
+import tasks
 import extra/tui { Frame, Style }
 import ./app { swap_traffic }
 import ./players { jolt_each_way }
 import ./records { Record, Records }
+import ./records_file { add_slowly }
 import ./road { Road }
 import ./sight { Sight, Vehicle, vehicles_on }
 import ./sketch { empty_road, road_with_one_car }
@@ -1372,4 +1374,30 @@ test "under a limit on file size, the file is said to be unwritable, and not dam
   rows = if has_file { "Records Total Shift On time 1 68 3 0 of 4 " } else { "" }
   expect game.read_dialog((75, 22)).ends_with("0 of 4 on time {rows}{unsaved} {summary_keys}")
   expect Fs.files == before
+}
+
+test "a save gives up on a stuck program after two seconds, and a later try keeps its record" {
+  (total, number, rows) = each(
+    (500, 9, "1 500 9 0 of 4 2 199 7 0 of 4 new record! 3 68 3 0 of 4"),
+    (300, 7, "1 300 7 0 of 4 2 68 3 0 of 4"),
+  )
+
+  _ = file().add(Record { total: 68, shift: 3, on_time: 0 })
+  var game = Game.on_shift(7)
+  unsaved = "Not saved: another game or program is holding the records file."
+  _ = tasks.all(
+    () => {
+      began = Clock.monotonic()
+      game.arrive_at(1506, 10)
+      expect 2s <= Clock.monotonic() - began < 2s + tick_length
+      expect game.read_dialog((75, 22)).contains(unsaved)
+      game.press("n")
+    },
+    () => add_slowly("records", Record { total, shift: u32(number), on_time: 0 }, 1m),
+  )
+
+  expect game.read_dialog((75, 22)).contains("1 68 3 0 of 4 {unsaved}")
+  game.press(enter)
+  expect game.read_dialog((75, 22)).ends_with("On time {rows} {summary_keys}")
+  expect file().read().records == game.app.listing.records
 }
