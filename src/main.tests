@@ -138,24 +138,50 @@ test "the records come from the file that's given, or else the home folder, or e
 }
 
 // Plays on from a tenth of a second before a shift ends, while another program holds the records.
-fn finish_while_held(held_for: Duration, added: Record) -> ui.Ending {
+// Returns how the game ended, and after how long.
+fn finish_while_held(held_for: Duration) -> (ui.Ending, Duration) {
   var app = about_to_arrive_late()
-  (ending, _) = tasks.all(
-    () => run_on_screen(edit app, RecordsFile { path: "records" }),
-    () => add_slowly("records", added, held_for),
+  began = Clock.monotonic()
+  (ended, _) = tasks.all(
+    () => (run_on_screen(edit app, RecordsFile { path: "records" }), Clock.monotonic() - began),
+    () => add_slowly("records", Record { total: 500, shift: 9, on_time: 1 }, held_for),
   )
 
-  ending
+  ended
 }
 
 test "the results' first second begins when they come up, however long the save took" {
   run_as_written()
-  held_ms = each(100, 700, 1200, 2000)
-  for at in 150..held_ms + 1000 by 100 { Stdin.after(Duration.from_ms(at), "q") }
+  (held_ms, shown_ms) = each((100, 100), (700, 700), (1200, 1200), (2000, 2000), (60_000, 2100))
+  for at in 150..shown_ms + 1000 by 100 { Stdin.after(Duration.from_ms(at), "q") }
 
   // The first key that counts says how the game ends.
   (key, ending) = each(("q", ui.Ending.quit), ("", ui.Ending.interrupted))
-  Stdin.after(Duration.from_ms(held_ms + 1100), "{key}\x03")
-  other = Record { total: 500, shift: 9, on_time: 1 }
-  expect finish_while_held(Duration.from_ms(held_ms), other) == ending
+  Stdin.after(Duration.from_ms(shown_ms + 1100), "{key}\x03")
+  expect finish_while_held(Duration.from_ms(held_ms)).0 == ending
+}
+
+test "however long the records are held and Enter is pressed, Ctrl-C waits two seconds at most" {
+  set_time_limit(120s)
+  run_as_written()
+  (held_for, interrupt_ms) = (each(1s, 5s, 1m), each(200, 3500, 9000))
+  gap_ms = each(100, 700, 2200)
+  for at in 200..interrupt_ms by 100 {
+    if at % gap_ms == 0 { Stdin.after(Duration.from_ms(at), "\r") }
+  }
+
+  Stdin.after(Duration.from_ms(interrupt_ms), "\x03")
+  (ending, took) = finish_while_held(held_for)
+  expect ending is :interrupted and took < Duration.from_ms(interrupt_ms) + 2100ms
+}
+
+test "presses of Enter that pile up behind a try are dropped, and a later one tries again" {
+  run_as_written()
+  for at in 4000..6000 by 100 { Stdin.after(Duration.from_ms(at), "\r") }
+  is_tried_later = each(false, true)
+  Stdin.after(6500ms, if is_tried_later { "\rq" } else { "q" })
+  Stdin.after(20s, "\x03")
+  expect finish_while_held(7s).0 is :quit
+  totals = RecordsFile { path: "records" }.read().records.best.map(record => record.total)
+  expect totals == if is_tried_later { [500, 199] } else { [500] }
 }
