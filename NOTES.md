@@ -77,6 +77,7 @@ None.
 - A file in the folder's place counts as a missing folder. If the records file is a link, the briefing
   looks only at the link's own folder.
 - A shift that isn't saved isn't listed or marked among the records. Only Enter tries again.
-- A save waits up to 10 s for another game's, and then gives up.
+- If a try waits for another program and fails, Enter does nothing during it or for 0.1 s after it, so
+  that presses can't add up to a long freeze. Other keys, and Ctrl-C, act once the try is over.
 - A records file counts as damaged if it isn't a list of records that keeps their rules. An edit that
   leaves such a list, as by changing a digit, isn't noticed.

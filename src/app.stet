@@ -24,6 +24,8 @@ pub type App {
   pub readonly is_at_summary: Bool = false,
   // The records, as they were when the shift was opened or saved.
   pub listing: Listing = Listing {},
+  // Enter doesn't try a save again until the game has been running for this long.
+  pub next_try_at: Duration = 0s,
 }
   // A trip goes through the shift's jam, and counts jolts as its passenger does.
   claim if @shift is some(current) {

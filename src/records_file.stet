@@ -9,8 +9,8 @@ import ./records { Record, Records }
 // Five records take a few hundred bytes, so a file that's larger than this holds something else.
 const max_bytes = 65_536
 
-// How long a save waits for another game's.
-const time_to_wait = 10s
+// How long a save waits for another game's. The screen stands still meanwhile.
+const time_to_wait = 2s
 
 pub type Problem = no_home | no_folder | not_records | size_limit | disk(FsError)
 

@@ -158,7 +158,7 @@ fn finish_shift() -> u8 {
 test "two games that finish together save as if one came after the other" with scenarios {
   files: List<(Str, [u8])> = if each(false, true) { [("records", one_record.bytes)] } else { [] }
   scenarios.run(finish_shift, autostart: false, files: files, () => {
-    // One that's paused with the lock for over 10 s makes the other give up, and say so.
+    // One that's paused with the lock for over 2 s makes the other give up, and say so.
     check_concurrent("20", "33", reads: [""], busy: ["another game"])
   })
 }

@@ -81,7 +81,12 @@ fn save_again_on_enter(edit app: App, file: RecordsFile) {
   claim before RecordsFile.add(_, record) { last App.record returned found and found == record }
   claim if old app.listing.problem is none { RecordsFile.add never called }
 
-  if app.save_problem() is not none and is_pressed(:enter) { save(edit app, file) }
+  if app.save_problem() is not none and is_pressed(:enter) and ui.elapsed() >= app.next_try_at {
+    save(edit app, file)
+
+    // Presses pile up while a try waits, and each of them would freeze the game again.
+    if app.listing.problem == :disk(:busy) { app.next_try_at = ui.elapsed() + tick_length }
+  }
 }
 
 fn quit_on_q() {
