@@ -1,13 +1,13 @@
 // A Session runs the view with no terminal.
 import io
 import random
-import system { FakeDisk }
+import system { FakeDisk, FsError }
 import tasks
 import extra/tui { Frame, Style }
 import ./app { swap_traffic }
 import ./players { jolt_each_way }
 import ./records { Record, Records }
-import ./records_file { add_slowly }
+import ./records_file { Problem, add_slowly }
 import ./road { Road }
 import ./sight { Sight, Vehicle, vehicles_on }
 import ./sketch { empty_road, road_with_one_car }
@@ -1400,4 +1400,21 @@ test "a save gives up on a stuck program after two seconds, and a later try keep
   game.press(enter)
   expect game.read_dialog((75, 22)).ends_with("On time {rows} {summary_keys}")
   expect file().read().records == game.app.listing.records
+}
+
+test "every reason fits the tallest results and the tallest summary at 75 by 22" {
+  set_time_limit(120s)
+  for number in 1..=5 {
+    _ = file().add(Record { total: 5000, shift: u32(number), on_time: 4 })
+  }
+
+  var cut = Game.after_trips([(1360, 230)]), whole = Game.on_shift(7)
+  whole.finish_shift()
+  problems: List<Problem> = [:no_home, :no_folder, :not_records, :size_limit]
+  for problem in problems + FsError.all.map(reason => Problem.disk(reason)) {
+    (cut.app.listing.problem, whole.app.listing.problem) = (problem, problem)
+    unsaved = "Not saved: {problem.why()}. {retry_key}"
+    expect cut.read_dialog((75, 22)).ends_with("The shift is over {unsaved} {late_keys}")
+    expect whole.read_dialog((75, 22)).ends_with("5 5000 5 4 of 4 {unsaved} {summary_keys}")
+  }
 }
