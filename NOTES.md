@@ -1,7 +1,9 @@
 # Notes
 
 ## Open questions
-None.
+- Should the game look beyond a link? If the records file is a link into a missing folder, the briefing
+  says "No records yet", and the save says that access is denied, since the limits in package.stet
+  keep the game from seeing why. Enter works once that folder is made. For now, the limits stay.
 
 ## Rules that must always hold
 1. No two vehicles ever share a cell, and none leaves the six lanes.
@@ -74,8 +76,7 @@ None.
 - N at a summary opens shift N+4, even if the shift ended early.
 - The records are read each time a shift's briefing opens, and again at each try to save it, so they
   include those of other games. A briefing says so if they can't be read.
-- A file in the folder's place counts as a missing folder. If the records file is a link, the briefing
-  looks only at the link's own folder.
+- A file in the folder's place counts as a missing folder.
 - A shift that isn't saved isn't listed or marked among the records. Only Enter tries again.
 - If a try waits for another program and fails, Enter does nothing during it or for 0.1 s after it, so
   that presses can't add up to a long freeze. Other keys, and Ctrl-C, act once the try is over.
