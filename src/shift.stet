@@ -134,7 +134,7 @@ fn Shift.earlier_points(self) -> Size {
 }
 
 // What the trip earns. A late one's half is cut where the shift would otherwise total more than a
-// quicker one that's on time, which would break rules 6 and 11.
+// quicker one that's on time, which would break rule 6.
 pub fn Shift.points(self, trip: Trip) -> Size {
   claim is_total_of(@earlier + [@leg(trip)], uncut_total(@earlier) + result)
 
