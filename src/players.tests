@@ -9,6 +9,10 @@ import ./trip { Command, Side, Trip }
 // An idle player presses nothing. The others drive alike, and differ in how they use the siren.
 pub type Player = idle | silent | hasty | careful
 
+pub fn run_for(edit trip: Trip, ticks: Int) {
+  for _ in 0..ticks { trip.tick() }
+}
+
 // Returns the number of free cells in front of this one, as far as a player would look.
 fn clear_run(road: Road, from: Cell) -> Int {
   var run = 0
@@ -94,20 +98,20 @@ pub const jolt_each_way: List<(Command, Int)> = [
   (:speed_up, 400),
 ]
 
-// Drives a new trip along an empty road, to arrive at this tick. It stands still at first, and then
-// cruises for 48.5 s, where each swerve is one jolt.
-pub fn arrive_at(edit trip: Trip, ticks: Int, swerves: Int) {
-  trip.obey(:brake)
-  for _ in 0..ticks - 485 { trip.tick() }
-  trip.obey(:speed_up)
-  trip.obey(:speed_up)
-  for _ in 0..10 { trip.tick() }
+// From a standstill, it takes this many ticks to reach a cruise, and to cruise to the hospital.
+const time_to_cruise = 10
+const time_to_hospital = 485
+
+// Returns a drive along `empty_road` that arrives at this tick, with the tick of each command. It
+// stands still for as long as it has to, and then cruises, where each swerve is one jolt.
+pub fn timed_drive(arrival: Int, swerves: Int) -> List<(Int, Command)> {
+  start = arrival - time_to_hospital
+  var steps: List<(Int, Command)> = [(0, :brake), (start, :speed_up), (start, :speed_up)]
   for swerve in 0..swerves {
-    trip.obey(:steer(if swerve % 2 == 0 { :left } else { :right }))
+    steps.push((start + time_to_cruise, :steer(if swerve % 2 == 0 { :left } else { :right })))
   }
 
-  finish(edit trip, :idle)
-  expect trip.traffic.now == ticks
+  steps
 }
 
 fn points_of(player: Player, number: jam.Number) -> Int {
@@ -137,7 +141,7 @@ test "after any keys, waiting is enough to reach the hospital" (
   car_count = trip.traffic.road.cars.size
   for (command, pause) in steps {
     trip.obey(command)
-    for _ in 0..pause { trip.tick() }
+    run_for(edit trip, pause)
   }
 
   trip.obey(:speed_up)

@@ -1,16 +1,26 @@
 import file_details
 import system { FakeDisk }
 import tasks
-import server/scenarios { check_all_or_nothing, check_concurrent }
 
-fn file() -> RecordsFile { RecordsFile { path: "records" } }
+with Fs, Disk, FileInfo, FileControl = FakeDisk.new()
 
-fn record(total: Size, shift: u32) -> Record { Record { total, shift, on_time: 2 } }
+pub fn file() -> RecordsFile { RecordsFile { path: "records" } }
 
-const one_record = `{"make_way_records":[{"total":68,"shift":7,"on_time":0}]}`
+pub fn record(total: Size, shift: u32) -> Record { Record { total, shift, on_time: 2 } }
 
-test "a missing or empty file has no records, and takes the first"
-    with Fs, Disk, FileInfo, FileControl = FakeDisk.new() {
+pub const one_record = `{"make_way_records":[{"total":68,"shift":7,"on_time":0}]}`
+
+// Stands in for another program, which is stuck for this long as it adds a record.
+pub fn add_slowly(path: Path, record: Record, delay: Duration) {
+  io.update(path, found => {
+    _ = tasks.sleep(delay)
+    var held = decode(found else [])
+    _ = held.add(record)
+    concat([json.encode(held)])
+  })
+}
+
+test "a missing or empty file has no records, and takes the first" {
   if each(false, true) { Fs.files["records"] = [] }
   expect file().read() == Listing {}
   saved = file().add(record(0, 4294967295))
@@ -19,8 +29,7 @@ test "a missing or empty file has no records, and takes the first"
   expect saved.records.best == [record(0, 4294967295)] and Fs.files.size == 1
 }
 
-test "a total that isn't a record leaves the file as it is"
-    with Fs, Disk, FileInfo, FileControl = FakeDisk.new() {
+test "a total that isn't a record leaves the file as it is" {
   Fs.files["records"] = copy one_record.bytes
   listing = file().add(record(68, 7))
   expect listing.records.best == [Record { total: 68, shift: 7, on_time: 0 }]
@@ -36,8 +45,7 @@ fn list_of(pairs: [(Int, Int)]) -> Text {
 
 expect list_of([(68, 7)]) == one_record
 
-test "a file that's damaged or holds something else is left untouched"
-    with Fs, Disk, FileInfo, FileControl = FakeDisk.new() {
+test "a file that's damaged or holds something else is left untouched" {
   contents: Text = each(
     "hello",
     "\n",
@@ -63,8 +71,7 @@ test "a file that's damaged or holds something else is left untouched"
   expect Fs.files["records"] == contents.bytes and Fs.changes_tried == 0
 }
 
-test "a file that can't be read, or isn't a file, is left untouched"
-    with Fs, Disk, FileInfo, FileControl = FakeDisk.new() {
+test "a file that can't be read, or isn't a file, is left untouched" {
   Fs.files["records"] = copy one_record.bytes
   Fs.files["folder/other"] = []
   Fs.denied = ["records"]
@@ -75,8 +82,7 @@ test "a file that can't be read, or isn't a file, is left untouched"
   expect Fs.files["records"] == one_record.bytes and Fs.files.size == 2
 }
 
-test "if the file or its folder can't be written, the old records are listed and nothing changes"
-    with Fs, Disk, FileInfo, FileControl = FakeDisk.new() {
+test "if the file or its folder can't be written, the old records are listed and nothing changes" {
   Fs.files["kept/records"] = copy one_record.bytes
   reason: FsError = match each("file", "folder", "disk") {
     "file" => {
@@ -98,8 +104,7 @@ test "if the file or its folder can't be written, the old records are listed and
   expect Fs.files["kept/records"] == one_record.bytes and Fs.files.size == 1
 }
 
-test "whatever fails as games finish together, each record that's said to be saved is kept"
-    with Fs, Disk, FileInfo, FileControl = FakeDisk.new() {
+test "whatever fails as games finish together, each record that's said to be saved is kept" {
   simulate(() => {
     shifts: [u32; 3] = [7, 20, 33]
     listings = tasks.map(shifts, shift => file().add(record(Size(shift), shift)))
@@ -110,16 +115,14 @@ test "whatever fails as games finish together, each record that's said to be sav
   })
 }
 
-test "a save waits for the lock, so games that finish together all keep their records"
-    with Fs, Disk, FileInfo, FileControl = FakeDisk.new() {
+test "a save waits for the lock, so games that finish together all keep their records" {
   shifts: [u32; 3] = [7, 20, 33]
   listings = tasks.map(shifts, shift => file().add(record(Size(shift), shift)))
   expect listings.all(listing => listing.new is not none)
   expect file().read().records.best == [record(33, 33), record(20, 20), record(7, 7)]
 }
 
-test "a shift is saved even if the game is being stopped, as by a signal"
-    with Fs, Disk, FileInfo, FileControl = FakeDisk.new() {
+test "a shift is saved even if the game is being stopped, as by a signal" {
   tasks.cancel_when(
     () => {
       expect tasks.sleep(1s) is not :woke and tasks.is_canceled()
@@ -130,8 +133,7 @@ test "a shift is saved even if the game is being stopped, as by a signal"
   expect file().read().records.best == [record(68, 7)]
 }
 
-test "a power cut at any point of a save leaves the old records or the new"
-    with Fs, Disk, FileInfo, FileControl = FakeDisk.new() {
+test "a power cut at any point of a save leaves the old records or the new" {
   _ = file().add(record(68, 7))
   Disk.power_loss_after = each(0..12)
   listing = file().add(record(99, 1))
@@ -143,45 +145,7 @@ test "a power cut at any point of a save leaves the old records or the new"
   expect file().add(record(1, 2)).records.best == held + [record(1, 2)]
 }
 
-// Stands in for a game. It finishes the shift that it's given, or else prints the records.
-fn finish_shift() -> u8 {
-  listing = match Env.args() {
-    [shift] => file().add(record(100, u32(shift.to_int() else panic("that isn't a shift"))))
-    else => file().read()
-  }
-
-  if Env.args().is_empty() { Console.print("{listing.records.best}") }
-  problem = listing.problem else return 0
-  io.report(1, "{problem.why()}")
-}
-
-test "two games that finish together save as if one came after the other" with scenarios {
-  files: List<(Str, [u8])> = if each(false, true) { [("records", one_record.bytes)] } else { [] }
-  scenarios.run(finish_shift, autostart: false, files: files, () => {
-    // One that's paused with the lock for over 2 s makes the other give up, and say so.
-    check_concurrent("20", "33", reads: [""], busy: ["another game"])
-  })
-}
-
-test "a game that's killed at any point of a save leaves the old records or the new"
-    with scenarios {
-  scenarios.run(finish_shift, autostart: false, files: [("records", one_record)], () => {
-    check_all_or_nothing("20", reads: [""])
-  })
-}
-
-// Stands in for another program, which is stuck for this long as it adds a record.
-pub fn add_slowly(path: Path, record: Record, delay: Duration) {
-  io.update(path, found => {
-    _ = tasks.sleep(delay)
-    var held = decode(found else [])
-    _ = held.add(record)
-    concat([json.encode(held)])
-  })
-}
-
-test "wherever the file is to go, a missing folder is reported by a read just as by a save"
-    with Fs, Disk, FileInfo, FileControl = FakeDisk.new() {
+test "wherever the file is to go, a missing folder is reported by a read just as by a save" {
   io.make_folders("here/inner")
   Fs.files["file"] = []
   file_details.make_symlink("here", at: "link")
@@ -198,8 +162,7 @@ test "wherever the file is to go, a missing folder is reported by a read just as
   expect (io.stat(folder)?.kind == :folder) == is_there
 }
 
-test "however a write fails, a sound file isn't called damaged"
-    with Fs, Disk, FileInfo, FileControl = FakeDisk.new() {
+test "however a write fails, a sound file isn't called damaged" {
   if each(false, true) { Fs.files["records"] = copy one_record.bytes }
   before = file().read().records
   Disk.write_at.answer_next(:failed(each(FsError.all)))
@@ -208,8 +171,7 @@ test "however a write fails, a sound file isn't called damaged"
   expect listing.records == before and file().read().records == before
 }
 
-test "a file that's spoiled while a save waits is called damaged, however large it is"
-    with Fs, Disk, FileInfo, FileControl = FakeDisk.new() {
+test "a file that's spoiled while a save waits is called damaged, however large it is" {
   junk = List.filled(each(1, 100_000), u8('x'))
   (listing, _) = tasks.all(
     () => file().add(record(99, 1)),

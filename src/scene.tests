@@ -1,4 +1,5 @@
 import ./jam
+import ./players { run_for }
 import ./sight { Light, Sight, Spot, Vehicle }
 import ./sketch { standing }
 
@@ -6,10 +7,6 @@ fn still_frame(trip: Trip) -> Frame {
   var frame = Frame.new((width, min_height))
   draw(edit frame, trip, trip.traffic.road)
   frame
-}
-
-fn run_for(edit trip: Trip, ticks: Int) {
-  for _ in 0..ticks { trip.tick() }
 }
 
 fn parked(rows: [Str]) -> Trip {

@@ -1,10 +1,16 @@
-import ./players { arrive_at }
+import ./players { finish, run_for, timed_drive }
 import ./sketch { empty_road }
 
 // Drives the shift's trip so that it takes this long, with this many jolts before they're counted.
 fn drive(shift: Shift, ticks: Int, jolts: Int) -> Trip {
   var trip = Trip.new(empty_road(), shift.passenger().jolt_weight)
-  arrive_at(edit trip, ticks, jolts)
+  for (tick, command) in timed_drive(ticks, jolts) {
+    run_for(edit trip, tick - trip.traffic.now)
+    trip.obey(command)
+  }
+
+  finish(edit trip, :idle)
+  expect trip.traffic.now == ticks
   trip
 }
 

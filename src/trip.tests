@@ -1,9 +1,5 @@
-import ./players { jolt_each_way }
+import ./players { jolt_each_way, run_for }
 import ./sketch { ask, picture, road_with_one_car, standing }
-
-fn run_for(edit trip: Trip, ticks: Int) {
-  for _ in 0..ticks { trip.tick() }
-}
 
 fn empty_rows(count: Size) -> List<Str> { List.filled(count, "......") }
 

@@ -4,8 +4,8 @@ import random
 import system { FakeDisk, FsError }
 import tasks
 import extra/tui { Frame, Style }
-import ./app { swap_traffic }
-import ./players { jolt_each_way }
+import ./app { run_until, swap_traffic }
+import ./players { jolt_each_way, timed_drive }
 import ./records { Record, Records }
 import ./records_file { Problem, add_slowly }
 import ./road { Road }
@@ -678,21 +678,21 @@ fn Game.expect_all(edit self, texts: [Str]) {
 
 // Runs the clock to this tick. Only the last tick goes through the screen, to save time.
 fn Game.wait_until(edit self, tick: Int) {
-  while @app.trip.traffic.now < tick - 1 { @app.tick() }
-  @wait(1)
+  run_until(edit @app, tick - 1)
+  @wait(tick - @app.trip.traffic.now)
   expect @app.trip.traffic.now == tick
 }
 
-// Drives on an empty road, to arrive at this tick with this many jolts before they're counted. It
-// stands still at first, and then cruises for 48.5 s, where each swerve is one jolt.
+// Drives on an empty road, to arrive at this tick with this many jolts before they're counted.
 fn Game.just_arrive_at(edit self, ticks: Int, jolts: Int = 0) {
   swap_traffic(edit @app, empty_road())
-  @press(down)
-  @wait_until(ticks - 485)
-  @press(up + up)
-  @wait_until(ticks - 475)
-  for swerve in 0..jolts {
-    @app.obey(:steer(if swerve % 2 == 0 { :left } else { :right }))
+  for (tick, command) in timed_drive(ticks, jolts) {
+    @wait_until(tick)
+    match command {
+      :brake => @press(down)
+      :speed_up => @press(up)
+      else => @app.obey(command)  // There can be too many swerves to draw the screen for each.
+    }
   }
 
   @wait_until(ticks)
@@ -799,7 +799,7 @@ test "a shift's results show all their text, and a late trip's stars go by what 
   game.expect_all(["☆ ☆ ☆ ☆", "Score    249  late, so half of 499", "Total    749 ", "is over"])
 }
 
-const late_keys = "R to start the shift over · N for the summary · Q to quit"
+const last_trip_keys = "R to start the shift over · N for the summary · Q to quit"
 
 test "a late trip's ride is shown but not multiplied in, and its total beats an older record" {
   Fs.files["records"] = copy `{"make_way_records":[{"total":179,"shift":7,"on_time":0}]}`.bytes
@@ -812,7 +812,7 @@ test "a late trip's ride is shown but not multiplied in, and its total beats an 
       == "At the hospital ☆ ☆ ☆ ☆ The passenger could have walked. "
         + "Time 2:30.6, for 398 points Ride 90% "
         + "Jolts 10 from swerves 0 from hard braking 0 from dead stops "
-        + "Score 199 late, so half of 398 Total 199 so far Next The shift is over {late_keys}"
+        + "Score 199 late, so half of 398 Total 199 so far Next The shift is over {last_trip_keys}"
   }
 
   game.press("n")
@@ -835,7 +835,7 @@ fn Game.after_trips(drives: [(Int, Int)]) -> Game {
 }
 
 // The last trip's results have these stars and this score, and the summary has these rows.
-fn expect_late_shift(drives: [(Int, Int)], stars: Int, score_line: Str, rows: Str) {
+fn expect_late_screens(drives: [(Int, Int)], stars: Int, score_line: Str, rows: Str) {
   var game = Game.after_trips(drives)
   shown = game.read_dialog((75, 22))
   expect shown.count("★") == stars and shown.contains("Score {score_line} Total ")
@@ -846,25 +846,25 @@ fn expect_late_shift(drives: [(Int, Int)], stars: Int, score_line: Str, rows: St
 
 test "a late trip's stars, its row of the summary and the total go by half its points for time" {
   set_time_limit(120s)
-  expect_late_shift(
+  expect_late_screens(
     [(1200, 25), (1201, 4)],
     stars: 0,
     score_line: "249 late, so half of 499",
     rows: "2:00.0 80% 400 Broken back 2:00.1 83% 249 0:00.1 late Total 649 1 of 4",
   )
-  expect_late_shift(
+  expect_late_screens(
     [(800, 10), (1000, 4), (1600, 12)],
     stars: 0,
     score_line: "187 late, so half of 375",
     rows: "675 Broken back 1:40.0 83% 498 In labor 2:40.0 80% 187 0:10.0 late Total 1360 2 of 4",
   )
-  expect_late_shift(
+  expect_late_screens(
     [(1200, 0), (1200, 0), (1000, 10)],
     stars: 1,
     score_line: "300 late, so half of 600",
     rows: "In labor 1:40.0 83% 300 0:10.0 late Total 1300 2 of 4",
   )
-  expect_late_shift(
+  expect_late_screens(
     [(1200, 0), (1200, 0), (900, 0), (700, 200)],
     stars: 2,
     score_line: "428 late, so half of 857",
@@ -878,7 +878,7 @@ test "a late trip's results say when its half was cut, and the record has what i
     expect game.read_dialog(size).ends_with(
       "Ride 40% Jolts 150 from swerves 0 from hard braking 0 from dead stops "
         + "Score 200 late, so half of 499 cut so that being late doesn't pay "
-        + "Total 200 so far Next The shift is over {late_keys}"
+        + "Total 200 so far Next The shift is over {last_trip_keys}"
     )
   }
 
@@ -1183,7 +1183,7 @@ test "the last trip's results say that the shift wasn't saved, and why" {
   game.arrive_at(1506, 10)
   why = "the records file's folder is missing"
   expect game.read_dialog((75, 22))
-    .ends_with("The shift is over Not saved: {why}. {retry_key} {late_keys}")
+    .ends_with("The shift is over Not saved: {why}. {retry_key} {last_trip_keys}")
 }
 
 // What can be wrong as a shift is saved, and what the player should be told.
@@ -1262,14 +1262,14 @@ test "the briefing warns that a shift can't be saved just if the folder is missi
 test "Enter tries the save again, which works once the folder has been made" {
   var game = Game.on_shift(7, file_in_folder())
   game.arrive_at(1506, 10)
-  unsaved = "Not saved: the records file's folder is missing. {retry_key} {late_keys}"
+  unsaved = "Not saved: the records file's folder is missing. {retry_key} {last_trip_keys}"
   expect game.read_dialog((75, 22)).ends_with(unsaved)
   game.press(enter)
   expect game.read_dialog((75, 22)).ends_with(unsaved) and not Fs.is_folder("a")
 
   io.make_folders("a")
   game.press(enter)
-  expect game.read_dialog((75, 22)).ends_with("The shift is over {late_keys}")
+  expect game.read_dialog((75, 22)).ends_with("The shift is over {last_trip_keys}")
   expect file_in_folder().read().records.best == [Record { total: 199, shift: 7, on_time: 0 }]
   game.press("n")
   changes = Fs.changes_tried
@@ -1291,7 +1291,7 @@ test "a cut trip's results fit with why it's not saved, and Enter saves once the
   expect game.read_dialog((75, 22)).ends_with(
     "Score 150 late, so half of 441 cut so that being late doesn't pay "
       + "Total 150 so far Next The shift is over "
-      + "Not saved: the records file is damaged, or holds something else. {retry_key} {late_keys}"
+      + "Not saved: the records file is damaged, or holds something else. {retry_key} {last_trip_keys}"
   )
 
   game.press(enter)
@@ -1369,7 +1369,7 @@ test "under a limit on file size, the file is said to be unwritable, and not dam
   var game = Game.on_shift(7)
   game.arrive_at(1506, 10)
   unsaved = "Not saved: the records file can't be written under the file size limit. {retry_key}"
-  expect game.read_dialog((75, 22)).ends_with("The shift is over {unsaved} {late_keys}")
+  expect game.read_dialog((75, 22)).ends_with("The shift is over {unsaved} {last_trip_keys}")
   game.press("n")
   rows = if has_file { "Records Total Shift On time 1 68 3 0 of 4 " } else { "" }
   expect game.read_dialog((75, 22)).ends_with("0 of 4 on time {rows}{unsaved} {summary_keys}")
@@ -1414,7 +1414,7 @@ test "every reason fits the tallest results and the tallest summary at 75 by 22"
   for problem in problems + FsError.all.map(reason => Problem.disk(reason)) {
     (cut.app.listing.problem, whole.app.listing.problem) = (problem, problem)
     unsaved = "Not saved: {problem.why()}. {retry_key}"
-    expect cut.read_dialog((75, 22)).ends_with("The shift is over {unsaved} {late_keys}")
+    expect cut.read_dialog((75, 22)).ends_with("The shift is over {unsaved} {last_trip_keys}")
     expect whole.read_dialog((75, 22)).ends_with("5 5000 5 4 of 4 {unsaved} {summary_keys}")
   }
 }
