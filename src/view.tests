@@ -7,14 +7,12 @@ import extra/tui { Frame, Style }
 import ./app { run_until, swap_traffic }
 import ./players { jolt_each_way, timed_drive }
 import ./records { Record, Records }
-import ./records_file { Problem, add_slowly }
+import ./records_file { Problem, add_slowly, file }
 import ./road { Road }
 import ./sight { Sight, Vehicle, vehicles_on }
 import ./sketch { empty_road, road_with_one_car }
 
 with Fs, Disk, FileInfo, FileControl = FakeDisk.new()
-
-fn file() -> RecordsFile { RecordsFile { path: "records" } }
 
 const enter = "\r"
 const up = "\x1b[A"
@@ -22,16 +20,36 @@ const down = "\x1b[B"
 const right = "\x1b[C"
 const left = "\x1b[D"
 
-type Game { app: App, session: ui.Session, file: RecordsFile = file() }
+type Game { app: App, session: ui.Session, file: RecordsFile }
 
-fn Game.at_briefing(number: u32 = 1) -> Game {
-  var game = Game { app: App.new(number), session: ui.Session.new((80, 24)) }
+// What the command line asks for.
+type Choice = jam(u32) | shift(u32)
+
+const usual_size = (80, 24)
+
+// Opens the game as main does.
+fn Game.at_briefing(
+  choice: Choice,
+  size: (Int, Int) = usual_size,
+  kept_in: RecordsFile = file(),
+) -> Game {
+  var game = Game { app: App.new(1), session: ui.Session.new(size), file: kept_in }
+  match choice {
+    :jam(number) => game.app = App.new(number)
+    :shift(number) => open_shift(edit game.app, number, kept_in)
+  }
+
   _ = game.screen()
   game
 }
 
-fn Game.new(number: u32 = 1) -> Game {
-  var game = Game.at_briefing(number)
+// The same, after Enter.
+fn Game.driving(
+  choice: Choice,
+  size: (Int, Int) = usual_size,
+  kept_in: RecordsFile = file(),
+) -> Game {
+  var game = Game.at_briefing(choice, size, kept_in)
   game.press(enter)
   game
 }
@@ -86,13 +104,13 @@ fn Game.arrive(edit self, uses_siren: Bool = true) {
 }
 
 test "the arrows steer, speed up and brake" {
-  var game = Game()
+  var game = Game.driving(:jam(1))
   game.press("{left}{left}{left}{right}{up}{up}{down}")
   expect game.app.trip.traffic.road.ambulance.lane == 1 and game.app.trip.ambulance.gear == :cruise
 }
 
 test "steering works while the siren recharges" {
-  var game = Game(7)
+  var game = Game.driving(:jam(7))
   game.wait(10)
   game.press("d ")
   game.wait(9)
@@ -115,7 +133,7 @@ fn Game.expect_steering(edit self, arrow: Str) {
 // The claims about steering stop at App.obey, so this test and the next cover the keys.
 test "the arrows steer into any free cell, at any speed, gear, aim and charge" {
   set_time_limit(120s)
-  var game = Game(7)
+  var game = Game.driving(:jam(7))
   game.press(each(down, "", up, "{up}{up}") + each("a", "w", "d") + each("", " "))
   for ticks in [0, 1, 4, 10] {
     game.wait(ticks)
@@ -127,7 +145,7 @@ test "the arrows steer into any free cell, at any speed, gear, aim and charge" {
 
 test "in random play, an arrow moves the ambulance just when that cell is free" (number: u32) {
   set_time_limit(120s)
-  var game = Game(number), rng = random.new(number)
+  var game = Game.driving(:jam(number)), rng = random.new(number)
   for _ in 0..40 {
     // Only the arrow under test goes through the screen, to save time.
     game.app.obey(driving_keys[rng.below(8)].1)
@@ -137,7 +155,7 @@ test "in random play, an arrow moves the ambulance just when that cell is free" 
 }
 
 test "A, W and D aim the siren, in either case" {
-  var game = Game()
+  var game = Game.driving(:jam(1))
   for (key, aim) in [("a", "left"), ("w", "ahead"), ("D", "right")] {
     game.press(key)
     expect game.app.trip.aim.name == aim
@@ -145,7 +163,7 @@ test "A, W and D aim the siren, in either case" {
 }
 
 test "drivers signal when they hear the siren, and show hazard lights once they've made way" {
-  var game = Game()
+  var game = Game.driving(:jam(1))
   game.press("d")
   expect not game.screen().contains("►") and not game.screen().contains("•")
   game.press(" ")
@@ -155,7 +173,7 @@ test "drivers signal when they hear the siren, and show hazard lights once they'
 }
 
 test "the beam's marks are gray while the siren recharges, and green or red once it's ready" {
-  var game = Game(7)
+  var game = Game.driving(:jam(7))
   game.wait(10)
   game.press("d ")
   game.wait(19)
@@ -173,7 +191,7 @@ test "the beam's marks are gray while the siren recharges, and green or red once
 }
 
 test "every vehicle in sight is drawn in its cell" {
-  var game = Game()
+  var game = Game.driving(:jam(1))
   lines = game.screen().lines().map(line => line.char_list())
   road = game.app.trip.traffic.road
   margin = 2
@@ -187,14 +205,14 @@ test "every vehicle in sight is drawn in its cell" {
 }
 
 test "the dashboard shows the time, the distance and the speed" {
-  var game = Game()
+  var game = Game.driving(:jam(1))
   for text in ["jam 1", "0:00.0", "600 m", " 0 km/h"] { expect game.screen().contains(text) }
   game.wait(12)
   for text in ["0:01.2", "595 m", "20 km/h"] { expect game.screen().contains(text) }
 }
 
 test "the dashboard says when the siren is ready, and when it's aimed at the curb" {
-  var game = Game()
+  var game = Game.driving(:jam(1))
   expect game.screen().contains("ready")
   game.press("{down} ")
   game.wait(19)
@@ -206,7 +224,7 @@ test "the dashboard says when the siren is ready, and when it's aimed at the cur
 }
 
 test "the passenger complains of a jolt for a while, and the ride's mark stays down" {
-  var game = Game()
+  var game = Game.driving(:jam(1))
   expect game.screen().contains("100%")
   game.press("{up}{up}")
   while game.app.trip.jolts.total() == 0 { game.wait(1) }
@@ -216,7 +234,7 @@ test "the passenger complains of a jolt for a while, and the ride's mark stays d
 }
 
 test "after running up on a car gently in a high gear, the ambulance sets off at a crawl" {
-  var game = Game()
+  var game = Game.driving(:jam(1))
   game.wait(56)
   game.press(down)
   game.wait(5)
@@ -232,7 +250,7 @@ test "after running up on a car gently in a high gear, the ambulance sets off at
 }
 
 test "the gauges fill with the distance, the siren's charge and the ride" {
-  var game = Game()
+  var game = Game.driving(:jam(1))
   game.press(" ")
   game.wait(10)
   for text in ["Hospital ┈┈┈┈┈┈┈┈┈┈┈┈┈┈ ", "Siren    ━━━━━━━┈┈┈┈┈┈┈ ", "Ride     ━━━━━━━━━━━━━━ "] {
@@ -244,7 +262,7 @@ test "the gauges fill with the distance, the siren's charge and the ride" {
 }
 
 test "the dashboard says which bump the passenger felt" {
-  var game = Game()
+  var game = Game.driving(:jam(1))
   game.press(up)
   game.wait(6)
   game.press(left)
@@ -261,7 +279,7 @@ fn Game.choices(edit self) -> List<Text> {
 }
 
 test "the dashboard highlights the gear and the aim that were chosen" {
-  var game = Game()
+  var game = Game.driving(:jam(1))
   expect game.choices() == ["crawl", "ahead"]
   for (keys, gear, aim) in [
     ("{down}a", "stop", "left"),
@@ -274,7 +292,7 @@ test "the dashboard highlights the gear and the aim that were chosen" {
 }
 
 test "nothing happens until the player has read the briefing" {
-  var game = Game.at_briefing()
+  var game = Game.at_briefing(:jam(1))
   game.press("{left}{up} ")
   game.wait(10)
   expect game.screen().contains("Enter to drive") and game.app.trip == App.new(1).trip
@@ -284,7 +302,7 @@ test "nothing happens until the player has read the briefing" {
 }
 
 test "P stops the trip, and P or Enter goes on with it" {
-  var game = Game()
+  var game = Game.driving(:jam(1))
   game.wait(5)
   trip = copy game.app.trip
   game.press("p{left} ")
@@ -296,7 +314,7 @@ test "P stops the trip, and P or Enter goes on with it" {
 }
 
 test "Q pauses the trip, and Enter goes on with every vehicle where it was" {
-  var game = Game(7)
+  var game = Game.driving(:jam(7))
   game.wait(10)
   trip = copy game.app.trip
   game.press(each("q", "Q"))
@@ -309,7 +327,7 @@ test "Q pauses the trip, and Enter goes on with every vehicle where it was" {
 }
 
 test "while driving, no letter, arrow or Space quits the game or restarts the trip" {
-  var driving = if each(false, true) { Game.on_shift(7) } else { Game(7) }
+  var driving = if each(false, true) { Game.driving(:shift(7)) } else { Game.driving(:jam(7)) }
   driving.press(each("", "d "))
   driving.wait(10)
   var keys: List<Text> = [up, down, left, right, " "]
@@ -327,7 +345,8 @@ test "while driving, no letter, arrow or Space quits the game or restarts the tr
 }
 
 test "one Q quits at the briefing, in a pause, at the results and in a small terminal" {
-  var (briefed, paused, arrived, cramped) = (Game.at_briefing(7), Game(7), Game(7), Game(7))
+  var briefed = Game.at_briefing(:jam(7)), paused = Game.driving(:jam(7))
+  var arrived = Game.driving(:jam(7)), cramped = Game.driving(:jam(7))
   paused.press(each("p", "q"))
   arrived.arrive()
   cramped.resize((40, 10))
@@ -341,7 +360,7 @@ test "one Q quits at the briefing, in a pause, at the results and in a small ter
 }
 
 test "a terminal that's too small pauses the trip" {
-  var game = Game()
+  var game = Game.driving(:jam(1))
   game.resize(each((74, 22), (75, 21)))
   game.wait(10)
   expect game.screen().contains("at least 75 by 22")
@@ -369,7 +388,7 @@ fn Game.shrink_and_grow(edit self) {
 }
 
 test "the opening briefing keeps the game's title, and a small terminal then makes a pause" {
-  var game = Game.at_briefing(7)
+  var game = Game.at_briefing(:jam(7))
   game.expect_title("Make Way Six Lanes")
   game.shrink_and_grow()
   game.expect_title("Make Way Six Lanes")
@@ -379,14 +398,14 @@ test "the opening briefing keeps the game's title, and a small terminal then mak
 }
 
 test "a pause is titled as one, however the trip began, and even before its first tick" {
-  var game = Game.at_briefing(7)
+  var game = Game.at_briefing(:jam(7))
   game.press(each(enter, "p", "r", "{enter}pr"))
   game.press(each("p", "q"))
   game.expect_title("Paused")
 }
 
 test "a pause is still titled as one in the trips after the first" {
-  var game = Game(7)
+  var game = Game.driving(:jam(7))
   game.arrive()
   game.press(each("r", "n"))
   game.press("p")
@@ -400,7 +419,7 @@ test "Q quits at any size, but pauses first if the ambulance is being driven" (
   rows: Extent,
   is_paused: Bool,
 ) {
-  var game = Game()
+  var game = Game.driving(:jam(1))
   game.resize((columns, rows))
   game.press(if is_paused { "p" } else { " " })
   game.wait(2)
@@ -414,7 +433,7 @@ test "Q quits at any size, but pauses first if the ambulance is being driven" (
 }
 
 test "the results show the time, the ride and the score, and driving keys leave them up" {
-  var game = Game()
+  var game = Game.driving(:jam(1))
   game.arrive(uses_siren: false)
   game.press("{left}{up}awd p{enter}")
   game.wait(10)
@@ -437,7 +456,7 @@ test "the results of a rough trip show what its jolts cost" {
 
   // In jam 3 the time alone would earn a star, and the ride loses it.
   (number, interval, stars) = each((1, 25, 0), (3, 300, 0), (4, 300, 1))
-  var game = Game.narrow(u32(number), 24)
+  var game = Game.driving(:jam(u32(number)), (75, 24))
   game.arrive_roughly(interval)
   (ticks, jolts) = (game.app.trip.traffic.now, game.app.trip.jolts.total())
   (time_points, ride) = (600_000 / ticks, 10_000 / (100 + jolts))
@@ -451,7 +470,7 @@ test "the results of a rough trip show what its jolts cost" {
 }
 
 test "R plays the same jam again, with the best score so far to beat" {
-  var game = Game()
+  var game = Game.driving(:jam(1))
   game.arrive(uses_siren: false)
   expect not game.screen().contains("your")
   game.press("r")
@@ -467,7 +486,7 @@ test "R plays the same jam again, with the best score so far to beat" {
 }
 
 test "a tie doesn't beat the best score" {
-  var game = Game()
+  var game = Game.driving(:jam(1))
   game.arrive(uses_siren: false)
   game.press("r")
   game.arrive(uses_siren: false)
@@ -475,7 +494,7 @@ test "a tie doesn't beat the best score" {
 }
 
 test "a trip that's given up sets no score to beat" {
-  var game = Game()
+  var game = Game.driving(:jam(1))
   game.wait(5)
   game.press("pr")
   expect game.app.trip == App.new(1).trip and game.app.score_to_beat is none
@@ -484,9 +503,8 @@ test "a trip that's given up sets no score to beat" {
 }
 
 test "N goes on to the next jam, which has no score to beat" {
-  var game = Game()
   (number, next) = each((u32(1), u32(2)), (u32.max_value(), u32(0)))
-  game.app = App.new(number)
+  var game = Game.at_briefing(:jam(number))
   game.press("r")
   game.arrive()
   game.press("r")
@@ -506,8 +524,7 @@ test "whatever is pressed, the ambulance stays in sight while it's being driven"
   steps: List<(KeyIndex, Pause)>,
 ) {
   set_time_limit(120s)
-  var game = Game { app: App.new(number), session: ui.Session.new((75, 22)) }
-  game.press(enter)
+  var game = Game.driving(:jam(number), (75, 22))
   for (key, pause) in steps {
     game.press(every_key[key])
     game.wait(pause)
@@ -515,14 +532,8 @@ test "whatever is pressed, the ambulance stays in sight while it's being driven"
   }
 }
 
-// At this width, the road starts at the left edge of the screen.
-fn Game.narrow(number: u32, height: Int) -> Game {
-  var game = Game { app: App.new(number), session: ui.Session.new((75, height)) }
-  game.press(enter)
-  game
-}
-
 // Each vehicle is where it should be, and the beam is green or red just when the siren is ready.
+// The terminal has to be 75 wide, so that the road starts at its left edge.
 fn Game.expect_road(edit self, before: Road) {
   frame = @frame()
   sight = Sight(frame)
@@ -548,13 +559,13 @@ type Height = Int where 22 <= it <= 60
 
 test "the screen shows every vehicle where it is, and no others" (number: u32, height: Height) {
   set_time_limit(120s)
-  var game = Game.narrow(number, height)
+  var game = Game.driving(:jam(number), (75, height))
   game.watch_road(seed: number, ticks: 60)
 }
 
 test "a change of lane just after a tick doesn't draw the ambulance over a car" {
   set_time_limit(120s)
-  var game = Game.narrow(2545, 22)
+  var game = Game.driving(:jam(2545), (75, 22))
   game.watch_road(seed: 2545, ticks: 100)
 }
 
@@ -596,7 +607,7 @@ fn Game.read_dialog(edit self, size: (Int, Int)) -> Text {
 const usual_sizes: [(Int, Int); 3] = [(75, 22), (80, 24), (120, 40)]
 
 test "the briefing and a pause show all their text, and cover no line of the dashboard in part" {
-  var game = Game.at_briefing(7)
+  var game = Game.at_briefing(:jam(7))
   for size in usual_sizes { expect game.read_dialog(size) == opening }
 
   // A swerve adds the passenger's complaint to the dashboard.
@@ -617,7 +628,7 @@ fn Game.style_of(edit self, text: Str) -> Style {
 
 test "the briefing draws a truck and the gray marks in the colors that they have on the road" {
   // At this size, the briefing covers every truck on the road.
-  var game = Game.at_briefing(7)
+  var game = Game.at_briefing(:jam(7))
   expect game.screen().count("▆▆▆") == 1 and game.screen().count("≡≡≡") == 1
   shown = [game.style_of("▆▆▆"), game.style_of("≡≡≡"), game.style_of("· gray x")]
 
@@ -631,7 +642,7 @@ test "the briefing draws a truck and the gray marks in the colors that they have
 
 test "the results show all their text, and cover no line of the dashboard in part" {
   set_time_limit(120s)
-  var game = Game(7)
+  var game = Game.driving(:jam(7))
   game.arrive()
   best = game.app.trip.points()
   game.press("r")
@@ -654,21 +665,8 @@ test "at any size, the briefing covers whole lines of the dashboard" (
   height: Height,
 ) {
   set_time_limit(120s)
-  var game = Game.at_briefing(7)
+  var game = Game.at_briefing(:jam(7))
   expect game.read_dialog((width, height)) == opening
-}
-
-fn Game.at_shift(number: u32, kept_in: RecordsFile = file()) -> Game {
-  var game = Game { ..Game.at_briefing(), file: kept_in }
-  open_shift(edit game.app, number, kept_in)
-  _ = game.screen()
-  game
-}
-
-fn Game.on_shift(number: u32, kept_in: RecordsFile = file()) -> Game {
-  var game = Game.at_shift(number, kept_in)
-  game.press(enter)
-  game
 }
 
 fn Game.expect_all(edit self, texts: [Str]) {
@@ -706,7 +704,7 @@ fn Game.arrive_at(edit self, ticks: Int, jolts: Int = 0) {
 
 test "the time left turns yellow at 15 s and then says LATE, and a late trip earns half" {
   set_time_limit(120s)
-  var game = Game.on_shift(7)
+  var game = Game.driving(:shift(7))
   expect game.app.trip == App.new(7).trip
   game.expect_all(["jam 7\n", "Trip 1 of 4 · Sprained wrist\n", "Left     2:00.0\n"])
   for (tick, text, style) in [
@@ -729,12 +727,12 @@ test "the time left turns yellow at 15 s and then says LATE, and a late trip ear
   game.wait_for_keys()
   game.press("q")
   expect game.session.has_quit()
-  var next = Game.at_shift(7)
+  var next = Game.at_briefing(:shift(7))
   expect next.read_dialog((75, 22)).contains("On time 1 68 7 0 of 4 Enter to drive")
 }
 
 test "a pause stops the time left" {
-  var game = Game.on_shift(7)
+  var game = Game.driving(:shift(7))
   game.wait(5)
   game.press(each("p", "q"))
   game.wait(50)
@@ -745,7 +743,7 @@ test "a pause stops the time left" {
 }
 
 test "a shift's dashboard fits the smallest terminal, with a complaint and the longest jam number" {
-  var game = Game.on_shift(4294967295)
+  var game = Game.driving(:shift(4294967295))
   game.resize((75, 22))
   game.press(up)
   game.wait(6)
@@ -758,7 +756,7 @@ const retry_key = "Enter to try saving again"
 const summary_keys = "R to start the shift over · N for the next shift · Q to quit"
 
 test "each trip's results give the total so far and what's next, and N drives on to the summary" {
-  var game = Game.on_shift(7)
+  var game = Game.driving(:shift(7))
   for (ticks, jolts, trip, ride, points, total, next) in [
     (800, 10, "1 of 4 · Sprained wrist", 90, 675, 675, "Broken back, limit 2:40.0"),
     (1000, 4, "2 of 4 · Broken back", 83, 498, 1173, "In labor, limit 2:30.0"),
@@ -784,7 +782,7 @@ test "each trip's results give the total so far and what's next, and N drives on
 }
 
 test "a shift's results show all their text, and a late trip's stars go by what it earns" {
-  var game = Game.on_shift(7)
+  var game = Game.driving(:shift(7))
   game.arrive_at(1200)
   for size in usual_sizes {
     expect game.read_dialog(size)
@@ -803,7 +801,7 @@ const last_trip_keys = "R to start the shift over · N for the summary · Q to q
 
 test "a late trip's ride is shown but not multiplied in, and its total beats an older record" {
   Fs.files["records"] = copy `{"make_way_records":[{"total":179,"shift":7,"on_time":0}]}`.bytes
-  var game = Game.at_shift(7)
+  var game = Game.at_briefing(:shift(7))
   expect game.read_dialog((75, 22)).contains("On time 1 179 7 0 of 4 Enter to drive")
   game.press(enter)
   game.arrive_at(1506, 10)
@@ -823,20 +821,18 @@ test "a late trip's ride is shown but not multiplied in, and its total beats an 
   expect file().read().records.best == [Record { total: 199, shift: 7, on_time: 0 }]
 }
 
-// Drives shift 7 with these times and jolts, and stays at the last trip's results.
-fn Game.after_trips(drives: [(Int, Int)]) -> Game {
-  var game = Game.on_shift(7)
+// Drives a shift's trips with these times and jolts, and stays at the last one's results.
+fn Game.drive_trips(edit self, drives: [(Int, Int)]) {
   for at, (ticks, jolts) in drives {
-    if at > 0 { game.press("n") }
-    game.arrive_at(ticks, jolts)
+    if at > 0 { @press("n") }
+    @arrive_at(ticks, jolts)
   }
-
-  game
 }
 
 // The last trip's results have these stars and this score, and the summary has these rows.
 fn expect_late_screens(drives: [(Int, Int)], stars: Int, score_line: Str, rows: Str) {
-  var game = Game.after_trips(drives)
+  var game = Game.driving(:shift(7))
+  game.drive_trips(drives)
   shown = game.read_dialog((75, 22))
   expect shown.count("★") == stars and shown.contains("Score {score_line} Total ")
   expect not shown.contains("×")
@@ -873,7 +869,8 @@ test "a late trip's stars, its row of the summary and the total go by half its p
 }
 
 test "a late trip's results say when its half was cut, and the record has what it earned" {
-  var game = Game.after_trips([(1201, 150)])
+  var game = Game.driving(:shift(7))
+  game.arrive_at(1201, 150)
   for size in usual_sizes {
     expect game.read_dialog(size).ends_with(
       "Ride 40% Jolts 150 from swerves 0 from hard braking 0 from dead stops "
@@ -888,10 +885,11 @@ test "a late trip's results say when its half was cut, and the record has what i
 }
 
 test "a single trip, and a rough one that's on time, still have their rides multiplied in" {
-  var single = Game(7)
+  var single = Game.driving(:jam(7))
   single.arrive_at(1506, 10)
   single.expect_all(["Ride     × 90%", "Score    358 "])
-  var on_time = Game.after_trips([(1200, 150)])
+  var on_time = Game.driving(:shift(7))
+  on_time.arrive_at(1200, 150)
   expect on_time.read_dialog((75, 22)).contains("Ride × 40% Jolts")
   expect on_time.read_dialog((75, 22)).contains("Score 200 Total 200 ")
 }
@@ -900,7 +898,7 @@ test "the results split the jolts as the passenger counts them, and the heart ne
   set_time_limit(120s)
   (trips_before, swerves, braking, stops, ride) =
     each((-1, 2, 3, 15, 83), (1, 10, 15, 75, 50), (3, 0, 0, 0, 100))
-  var game = if trips_before < 0 { Game(7) } else { Game.on_shift(7) }
+  var game = if trips_before < 0 { Game.driving(:jam(7)) } else { Game.driving(:shift(7)) }
   for _ in 0..trips_before {
     game.arrive_at(600)
     game.press("n")
@@ -928,7 +926,7 @@ test "the results split the jolts as the passenger counts them, and the heart ne
 }
 
 test "R starts the whole shift over, from a pause or the results, and the screen says so" {
-  var game = Game.on_shift(4294967294)
+  var game = Game.driving(:shift(4294967294))
   for number in ["4294967294", "4294967295"] {
     expect game.screen().contains("jam {number}\n")
     game.arrive_at(600)
@@ -939,14 +937,14 @@ test "R starts the whole shift over, from a pause or the results, and the screen
   if each(true, false) { game.press("p") } else { game.arrive_at(600) }
   expect game.screen().contains("R to start the shift over")
   game.press("r")
-  expect game.app == Game.on_shift(4294967294).app and Fs.files.is_empty()
+  expect game.app == Game.driving(:shift(4294967294)).app and Fs.files.is_empty()
   game.expect_all(["jam 4294967294\n", "Trip 1 of 4 · Sprained wrist", "Left     2:00.0"])
   game.arrive_at(600)
   expect game.screen().contains("Total    1000 ") and not game.screen().contains("your")
 }
 
 test "a late trip ends the shift, whose summary has just the trips that were driven" {
-  var game = Game.on_shift(7)
+  var game = Game.driving(:shift(7))
   game.arrive_at(1200)
   game.press("n")
   game.arrive_at(1201)
@@ -963,7 +961,7 @@ test "a late trip ends the shift, whose summary has just the trips that were dri
 }
 
 test "at the summary, N opens the shift four on, R starts this one over and Q quits" {
-  var game = Game.on_shift(4294967294)
+  var game = Game.driving(:shift(4294967294))
   (trips, ticks) = each((1, 1201), (4, 600))
   for _ in 0..trips {
     game.arrive_at(ticks)
@@ -972,7 +970,7 @@ test "at the summary, N opens the shift four on, R starts this one over and Q qu
 
   var (next, again) = (copy game, copy game)
   next.press("n")
-  expect next.app == Game.at_shift(2).app
+  expect next.app == Game.at_briefing(:shift(2)).app
   again.press("r")
   expect again.app.trip == App.new(4294967294).trip and again.app.shift == Shift.new(4294967294)
   expect not again.app.is_paused and not again.app.is_at_summary
@@ -990,11 +988,11 @@ const shift_help = "Trip Passenger Each jolt counts Allowance "
   + "The total is the sum of the points earned. "
 
 test "a shift's briefing shows the passengers and the rules, and waits for Enter, P or Q" {
-  var game = Game.at_shift(7)
+  var game = Game.at_briefing(:shift(7))
   game.press("{left}{up} rsn")
   game.wait(10)
   game.shrink_and_grow()
-  expect game.app == Game.at_shift(7).app
+  expect game.app == Game.at_briefing(:shift(7)).app
   for size in usual_sizes {
     expect game.read_dialog(size) == "Shift 7 {shift_help}No records yet Enter to drive · Q to quit"
   }
@@ -1009,19 +1007,19 @@ test "a shift's briefing shows the passengers and the rules, and waits for Enter
 }
 
 test "S opens the jam's shift from the opening briefing, and from a single trip's results" {
-  var game = Game.at_briefing(7)
+  var game = Game.at_briefing(:jam(7))
   if each(false, true) {
     game.press(enter)
     game.arrive_at(600)
   }
 
   game.press(each("s", "S"))
-  expect game.app == Game.at_shift(7).app and game.screen().contains("Shift 7")
+  expect game.app == Game.at_briefing(:shift(7)).app and game.screen().contains("Shift 7")
 }
 
 test "S does nothing while driving, in a pause or at a shift's results" {
   is_shift = each(false, true)
-  var game = if is_shift { Game.on_shift(7) } else { Game(7) }
+  var game = if is_shift { Game.driving(:shift(7)) } else { Game.driving(:jam(7)) }
   for keys in ["", "p"] {
     game.press(keys)
     before = copy game.app
@@ -1039,7 +1037,7 @@ test "S does nothing while driving, in a pause or at a shift's results" {
 }
 
 test "a single trip, and a shift that's quit before its last trip arrives, save nothing" {
-  var game = if each(false, true) { Game.on_shift(7) } else { Game(7) }
+  var game = if each(false, true) { Game.driving(:shift(7)) } else { Game.driving(:jam(7)) }
   for _ in 0..3 {
     game.arrive_at(600)
     game.press("n")
@@ -1052,14 +1050,12 @@ test "a single trip, and a shift that's quit before its last trip arrives, save 
 
 // Drives the shift's four trips in a minute each, for 4000 points, and goes on to the summary.
 fn Game.finish_shift(edit self) {
-  for _ in 0..4 {
-    @arrive_at(600)
-    @press("n")
-  }
+  @drive_trips([(600, 0); 4])
+  @press("n")
 }
 
 test "two games that were opened on one missing file both keep their records" {
-  var (first, second) = (Game.on_shift(7), Game.on_shift(20))
+  var (first, second) = (Game.driving(:shift(7)), Game.driving(:shift(20)))
   first.finish_shift()
   second.finish_shift()
   expect second.read_dialog((75, 22)).contains("1 4000 7 4 of 4 2 4000 20 4 of 4 new record! R to")
@@ -1075,7 +1071,7 @@ test "two games that were opened on one missing file both keep their records" {
 test "with a file that holds something else, the shift plays and the summary says why it's not saved" {
   Fs.files["records"] = copy "hello".bytes
   why = "the records file is damaged, or holds something else."
-  var game = Game.at_shift(7)
+  var game = Game.at_briefing(:shift(7))
   expect game.read_dialog((75, 22)).contains("earned. No records to show: {why} Enter")
   game.press(enter)
   game.finish_shift()
@@ -1092,7 +1088,7 @@ test "five records fit the briefing, and the summary along with why a shift isn'
     rows.add("{place} {total} {number} 3 of 4 ")
   }
 
-  var game = Game.at_shift(4294967295)
+  var game = Game.at_briefing(:shift(4294967295))
   for size in usual_sizes {
     expect game.read_dialog(size) == "Shift 4294967295 {shift_help}{rows}Enter to drive · Q to quit"
   }
@@ -1109,7 +1105,7 @@ test "five records fit the briefing, and the summary along with why a shift isn'
 }
 
 test "letters and Enter do nothing in the first second of a shift's results, then or later" {
-  var game = Game.on_shift(7)
+  var game = Game.driving(:shift(7))
   game.just_arrive_at(641, 18)
   game.wait(3)
   game.press("qrn{enter}")
@@ -1122,7 +1118,7 @@ test "letters and Enter do nothing in the first second of a shift's results, the
 }
 
 test "S and Q wait for a second at a single trip's results, and Ctrl-C doesn't" {
-  var game = Game(7)
+  var game = Game.driving(:jam(7))
   game.just_arrive_at(641, 18)
   game.wait(5)
   var interrupted = copy game
@@ -1133,7 +1129,7 @@ test "S and Q wait for a second at a single trip's results, and Ctrl-C doesn't" 
   expect not game.session.has_quit() and game.screen().contains("Score    786 ")
   game.wait(10)
   game.press("s")
-  expect game.app == Game.at_shift(7).app
+  expect game.app == Game.at_briefing(:shift(7)).app
 }
 
 type Letter = Char where it is 'a'..='z' | 'A'..='Z'
@@ -1147,7 +1143,7 @@ test "whatever is pressed in the first second of any results, the game goes on a
   slips: List<(Instant, Slip)>,
 ) {
   set_time_limit(120s)
-  var game = if arrival is :single_trip { Game(7) } else { Game.on_shift(7) }
+  var game = if arrival is :single_trip { Game.driving(:jam(7)) } else { Game.driving(:shift(7)) }
   if arrival is :unsaved_last_trip { Fs.files["records"] = copy "hello".bytes }
   game.just_arrive_at(if arrival is :single_trip | :first_trip { 600 } else { 1201 })
   if arrival is :unsaved_last_trip { Fs.files["records"] = [] }
@@ -1179,7 +1175,7 @@ test "whatever is pressed in the first second of any results, the game goes on a
 fn file_in_folder() -> RecordsFile { RecordsFile { path: "a/b" } }
 
 test "the last trip's results say that the shift wasn't saved, and why" {
-  var game = Game.on_shift(7, file_in_folder())
+  var game = Game.driving(:shift(7), kept_in: file_in_folder())
   game.arrive_at(1506, 10)
   why = "the records file's folder is missing"
   expect game.read_dialog((75, 22))
@@ -1232,7 +1228,7 @@ test "however a shift ends, its last results and its summary say whether it was 
   trouble: Trouble? = if each(false, true) { each(Trouble.all) } else { none }
   (trips_before, ticks, jolts) = each((0, 1360, 230), (1, 1801, 0), (3, 600, 0))
   with_trouble(trouble, () => {
-    var game = Game.on_shift(7, file_in_folder())
+    var game = Game.driving(:shift(7), kept_in: file_in_folder())
     for _ in 0..trips_before {
       game.arrive_at(600)
       game.expect_told(none)
@@ -1251,7 +1247,7 @@ test "however a shift ends, its last results and its summary say whether it was 
 test "the briefing warns that a shift can't be saved just if the folder is missing, and makes none" {
   has_folder = each(false, true)
   if has_folder { Fs.folders["a"] = true }
-  var game = Game.at_shift(7, file_in_folder())
+  var game = Game.at_briefing(:shift(7), kept_in: file_in_folder())
   warning = "This shift can't be saved: the records file's folder is missing."
   said = if has_folder { "No records yet" } else { warning }
   expect game.read_dialog((75, 22)) == "Shift 7 {shift_help}{said} Enter to drive · Q to quit"
@@ -1260,7 +1256,7 @@ test "the briefing warns that a shift can't be saved just if the folder is missi
 }
 
 test "Enter tries the save again, which works once the folder has been made" {
-  var game = Game.on_shift(7, file_in_folder())
+  var game = Game.driving(:shift(7), kept_in: file_in_folder())
   game.arrive_at(1506, 10)
   unsaved = "Not saved: the records file's folder is missing. {retry_key} {last_trip_keys}"
   expect game.read_dialog((75, 22)).ends_with(unsaved)
@@ -1283,7 +1279,7 @@ test "Enter tries the save again, which works once the folder has been made" {
 
 test "a cut trip's results fit with why it's not saved, and Enter saves once the file is removed" {
   Fs.files["records"] = copy "hello".bytes
-  var game = Game.on_shift(7)
+  var game = Game.driving(:shift(7))
   game.just_arrive_at(1360, 230)
   expect game.style_of(retry_key) == Style { dim: true }
   game.wait_for_keys()
@@ -1312,7 +1308,7 @@ test "each try goes as if the shift had just ended, and loses no record that it 
 ) {
   set_time_limit(120s)
   Fs.files["a/b"] = []
-  var game = Game.on_shift(7, file_in_folder())
+  var game = Game.driving(:shift(7), kept_in: file_in_folder())
   with_trouble(first, () => game.arrive_at(1506, 10))
   var trouble: Trouble? = first, held = Records.new(), listed = Records.new(), is_new = false
   for turn in turns + [:try_again(none), :to_summary] {
@@ -1351,7 +1347,7 @@ test "each try goes as if the shift had just ended, and loses no record that it 
 }
 
 test "R, and N at the summary, give up a shift that isn't saved" {
-  var game = Game.on_shift(7, file_in_folder())
+  var game = Game.driving(:shift(7), kept_in: file_in_folder())
   game.arrive_at(1506, 10)
   io.make_folders("a")
   game.press(each("r", "nr", "nn") + enter)
@@ -1366,7 +1362,7 @@ test "under a limit on file size, the file is said to be unwritable, and not dam
   if has_file { _ = file().add(Record { total: 68, shift: 3, on_time: 0 }) }
   before = copy Fs.files
   Fs.max_file_size = 0
-  var game = Game.on_shift(7)
+  var game = Game.driving(:shift(7))
   game.arrive_at(1506, 10)
   unsaved = "Not saved: the records file can't be written under the file size limit. {retry_key}"
   expect game.read_dialog((75, 22)).ends_with("The shift is over {unsaved} {last_trip_keys}")
@@ -1383,7 +1379,7 @@ test "a save gives up on a stuck program after two seconds, and a later try keep
   )
 
   _ = file().add(Record { total: 68, shift: 3, on_time: 0 })
-  var game = Game.on_shift(7)
+  var game = Game.driving(:shift(7))
   unsaved = "Not saved: another game or program is holding the records file."
   _ = tasks.all(
     () => {
@@ -1408,7 +1404,8 @@ test "every reason fits the tallest results and the tallest summary at 75 by 22"
     _ = file().add(Record { total: 5000, shift: u32(number), on_time: 4 })
   }
 
-  var cut = Game.after_trips([(1360, 230)]), whole = Game.on_shift(7)
+  var cut = Game.driving(:shift(7)), whole = Game.driving(:shift(7))
+  cut.arrive_at(1360, 230)
   whole.finish_shift()
   problems: List<Problem> = [:no_home, :no_folder, :not_records, :size_limit]
   for problem in problems + FsError.all.map(reason => Problem.disk(reason)) {
