@@ -38,6 +38,19 @@ test "S and Q wait for a second at a single trip's results, and Ctrl-C doesn't" 
   expect game.app == Game.at_briefing(:shift(7)).app
 }
 
+test "the next jam's results have a first second too, and then S opens that jam's shift" {
+  var game = Game.driving(:jam(7))
+  game.arrive_at(641, 18)
+  game.press("n")
+  game.just_arrive_at(600)
+  game.wait(3)
+  game.press("q")
+  expect not game.session.has_quit() and game.style_of("R to retry") == Style { dim: true }
+  game.wait(10)
+  game.press("s")
+  expect game.app == Game.at_briefing(:shift(8)).app and game.screen().contains("Shift 8")
+}
+
 // Each slip comes at its own millisecond. Then every letter is tried, at the last one.
 test "whatever is pressed in the first second of any results, the game goes on as if it wasn't" (
   arrival: Arrival,

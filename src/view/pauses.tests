@@ -1,7 +1,7 @@
 // The opening briefing, pauses, quitting and a terminal that's too small.
 import system { FakeDisk }
 import /src/app { App }
-import /src/view { Game, down, enter, help, left, right, up, usual_sizes }
+import /src/view { Choice, Game, down, enter, help, left, right, up, usual_sizes }
 
 with Fs, Disk, FileInfo, FileControl = FakeDisk.new()
 
@@ -82,6 +82,24 @@ test "Q pauses the trip, and Enter goes on with every vehicle where it was" {
   expect game.screen().contains("0:01.0") and game.app.trip == trip
   game.wait(1)
   expect game.screen().contains("0:01.1")
+}
+
+test "N does nothing at the opening briefing, or in a pause of a single trip or a shift" {
+  var game = Game.at_briefing(each(Choice.jam(7), Choice.shift(7)))
+  briefing = game.screen()
+  game.press("n")
+  expect game.screen() == briefing
+
+  game.press(enter)
+  game.wait(5)
+  game.press("p")
+  paused = copy game.app
+  game.press("n")
+  game.wait(10)
+  game.expect_title("Paused")
+  expect game.app == paused
+  game.press(enter)
+  game.expect_all(["jam 7\n", "Time     0:00.5"])
 }
 
 test "while driving, no letter, arrow or Space quits the game or restarts the trip" {

@@ -94,6 +94,18 @@ test "the briefing warns that a shift can't be saved just if the folder is missi
   expect game.session.has_quit() and Fs.changes_tried == 0 and Fs.is_folder("a") == has_folder
 }
 
+test "a folder that's made after the briefing's warning is used, and nothing says otherwise" {
+  var game = Game.at_briefing(:shift(7), kept_in: file_in_folder())
+  expect game.screen().contains("This shift can't be saved")
+  io.make_folders("a")
+  game.press(enter)
+  game.arrive_at(1506, 10)
+  game.expect_told(none)
+  game.press("n")
+  game.expect_told(none)
+  expect game.read_dialog((75, 22)).ends_with("1 199 7 0 of 4 new record! {summary_keys}")
+}
+
 test "with a file that holds something else, the shift plays and the summary says why it's not saved" {
   Fs.files["records"] = copy "hello".bytes
   why = "the records file is damaged, or holds something else."
@@ -213,6 +225,19 @@ test "Enter tries the save again, which works once the folder has been made" {
   }
 
   expect Fs.changes_tried == changes
+}
+
+test "in a terminal that's too small, Enter doesn't save, and N and R don't leave the results" {
+  var game = Game.driving(:shift(7), kept_in: file_in_folder())
+  game.arrive_at(1506, 10)
+  game.expect_told(:no_folder)
+  results = game.read_dialog((75, 22))
+  game.resize((40, 10))
+  io.make_folders("a")
+  game.press("{enter}nr")
+  expect game.read_dialog((75, 22)) == results and Fs.files.is_empty()
+  game.press(enter)
+  expect file_in_folder().read().records.best == [Record { total: 199, shift: 7, on_time: 0 }]
 }
 
 test "a cut trip's results fit with why it's not saved, and Enter saves once the file is removed" {

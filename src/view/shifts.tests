@@ -262,6 +262,28 @@ test "a late trip's results say when its half was cut, and the record has what i
   expect file().read().records.best == [Record { total: 200, shift: 7, on_time: 0 }]
 }
 
+test "a second trip that's late and rough is cut, and a slip onto Q doesn't lose its results" {
+  var game = Game.driving(:shift(7))
+  game.arrive_at(1200)
+  game.press("n")
+  game.just_arrive_at(1300, 30)
+  game.wait(3)
+  game.press("q")
+  expect not game.session.has_quit()
+  game.expect_all([
+    "150 from swerves",
+    "199  late, so half of 461",
+    "cut so that being late doesn't pay",
+    "Total    699 ",
+  ])
+
+  game.wait_for_keys()
+  game.press("n")
+  expect game.read_dialog((75, 22))
+    .contains("2:00.0 100% 500 Broken back 2:10.0 40% 199 0:10.0 late Total 699 1 of 4 on time")
+  expect file().read().records.best == [Record { total: 699, shift: 7, on_time: 1 }]
+}
+
 test "a late trip ends the shift, whose summary has just the trips that were driven" {
   var game = Game.driving(:shift(7))
   game.arrive_at(1200)

@@ -94,6 +94,14 @@ test "a trip that's given up sets no score to beat" {
   expect game.app.trip.traffic.now == 5
 }
 
+test "giving a trip up keeps the best score" {
+  var game = Game.driving(:jam(7))
+  game.arrive_at(641, 18)
+  game.press("rpr")
+  game.arrive_at(1506, 10)
+  expect game.screen().contains("358  your best is 786")
+}
+
 test "N goes on to the next jam, which has no score to beat" {
   (number, next) = each((u32(1), u32(2)), (u32.max_value(), u32(0)))
   var game = Game.at_briefing(:jam(number))
