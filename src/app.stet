@@ -1,32 +1,40 @@
-// A sitting at the game. This module knows nothing about the screen.
+// A sitting at the game. It knows which screen is up, but not how that's drawn or what keys it has.
 import ./jam
 import ./records { Record }
-import ./records_file { Listing, Problem }
+import ./records_file { Listing }
 import ./road { Cell, Road, is_within_a_step }
 import ./shift { Shift }
+import ./traffic { tick_length }
 import ./trip { Command, Trip }
 
+pub type Screen =
+  | opening_briefing
+  | shift_briefing(Listing)  // with the records as they were when it opened
+  | driving
+  | paused
+  | just_arrived  // the results, while the player may still be pressing driving keys
+  | results
+  | summary
+
 pub type App {
+  pub readonly screen: Screen,
   pub readonly jam_number: jam.Number,
   pub readonly trip: Trip,
   // The road as it was a tick ago, so that a vehicle can be drawn between two cells.
   pub readonly road_before: Road,
-  // A sitting starts paused, so that the player can read how to play.
-  pub readonly is_paused: Bool = true,
-  // This tells the opening briefing from a later pause, which can come before the first tick.
-  pub readonly has_begun: Bool = false,
   // The best score of the earlier trips through this jam.
   pub readonly score_to_beat: Size? = none,
   // This is none for a single trip.
   pub readonly shift: Shift? = none,
-  // Says that the results have been up for long enough to take keys.
-  pub readonly are_results_ready: Bool = false,
-  pub readonly is_at_summary: Bool = false,
-  // The records, as they were when the shift was opened or saved.
-  pub listing: Listing = Listing {},
-  // Enter doesn't try a save again until the game has been running for this long.
-  pub next_try_at: Duration = 0s,
+  // What came of the latest try to save the shift. It's empty until the shift is over.
+  pub readonly last_save: Listing = Listing {},
+  // The save isn't tried again until the game has been running for this long.
+  next_try_at: Duration = 0s,
 }
+  // The results and the summary are shown at the hospital, and nothing else is.
+  claim (@screen is :just_arrived | :results | :summary) == @trip.has_arrived()
+  // Only a shift has a shift's briefing or a summary.
+  claim if @screen is :shift_briefing(_) | :summary { @shift is not none }
   // A trip goes through the shift's jam, and counts jolts as its passenger does.
   claim if @shift is some(current) {
     @jam_number == current.jam_number() and @trip.jolt_weight == current.passenger().jolt_weight
@@ -34,29 +42,34 @@ pub type App {
     @trip.jolt_weight == 1
   }
   // Only starting a trip changes which shift it is, or its earlier trips.
-  claim every method except [retry, next_jam, open_shift] { @shift == old @shift }
+  claim every method except [retry, next_jam, next_trip, open_shift] { @shift == old @shift }
   // The screen is given the same cars twice, a step apart at most.
   claim is_within_a_step(@road_before.cars, @trip.traffic.road.cars)
-  // Nothing is left between two cells in a pause.
-  claim if @is_paused { identical(@road_before, @trip.traffic.road) }
-  // Driving has begun once the game has been out of its pause, and only a new shift undoes that.
-  claim @is_paused or @has_begun
-  claim every method except [open_shift] { @has_begun == (old @has_begun or not @is_paused) }
+  // Nothing is left between two cells while the traffic stands still.
+  claim if @screen is not :driving { identical(@road_before, @trip.traffic.road) }
+  // A briefing stays up until driving begins, and only opening a shift brings one back.
+  claim every method except [open_shift] {
+    is_briefing(@screen) == (is_briefing(old @screen) and @screen is not :driving)
+  }
   // Only starting a trip changes the number of cars, or takes back time or jolts.
-  claim every method except [retry, next_jam, open_shift] {
+  claim every method except [retry, next_jam, next_trip, open_shift] {
     is_within_a_step(old @trip.traffic.road.cars, @trip.traffic.road.cars)
       and @trip.traffic.now >= old @trip.traffic.now
       and @trip.jolts.total() >= (old @trip.jolts).total()
   }
 
+spec fn is_briefing(screen: Screen) -> Bool { screen is :opening_briefing | :shift_briefing(_) }
+
 pub fn App.new(jam_number: jam.Number) -> App {
   traffic = jam.generate(jam_number)
-  App { jam_number, road_before: traffic.road, trip: Trip.new(traffic) }
+  App { screen: :opening_briefing, jam_number, road_before: traffic.road, trip: Trip.new(traffic) }
 }
 
+// Starts driving the shift's trip.
 fn App.in_shift(take current: Shift) -> App {
   traffic = jam.generate(current.jam_number())
   App {
+    screen: :driving,
     jam_number: current.jam_number(),
     road_before: traffic.road,
     trip: Trip.new(traffic, current.passenger().jolt_weight),
@@ -64,13 +77,16 @@ fn App.in_shift(take current: Shift) -> App {
   }
 }
 
-// Goes to the shift's briefing.
-pub fn App.open_shift(edit self, number: shift.Number) { self = App.in_shift(Shift.new(number)) }
+pub fn App.open_shift(edit self, number: shift.Number, take listing: Listing) {
+  self = App.in_shift(Shift.new(number))
+  @screen = :shift_briefing(listing)
+}
 
-// The results come up by themselves, so for a moment the player may still be pressing keys.
-pub fn App.has_just_arrived(self) -> Bool { @trip.has_arrived() and not @are_results_ready }
+pub fn App.make_results_ready(edit self) {
+  require @screen is :just_arrived
 
-pub fn App.make_results_ready(edit self) { @are_results_ready = true }
+  @screen = :results
+}
 
 // Says whether a shift's last trip has arrived.
 pub fn App.is_shift_over(self) -> Bool {
@@ -92,15 +108,23 @@ pub fn App.record(self) -> Record? {
   Record { total: current.total(@trip), shift: current.number, on_time: current.on_time(@trip) }
 }
 
-// Returns why a shift that's over isn't saved. Until then, any problem is just the briefing's.
-pub fn App.save_problem(self) -> Problem? {
-  if @is_shift_over() { @listing.problem } else { none }
+// Keeps what came of a try to save. `now` is how long the game has been running.
+pub fn App.note_save(edit self, take listing: Listing, now: Duration) {
+  require @is_shift_over()
+
+  // Presses pile up while a try waits, and each of them would freeze the game again.
+  if listing.problem == :disk(:busy) { @next_try_at = now + tick_length }
+  @last_save = listing
+}
+
+pub fn App.may_save_again(self, now: Duration) -> Bool {
+  @last_save.problem is not none and now >= @next_try_at
 }
 
 pub fn App.open_summary(edit self) {
   require @is_shift_over()
 
-  @is_at_summary = true
+  @screen = :summary
 }
 
 // Starts the same jam again, or the whole shift. A trip that was given up has no score.
@@ -108,59 +132,61 @@ pub fn App.retry(edit self) {
   claim @shift == (old @shift).map(was => Shift.new(was.number))
 
   if @shift is some(current) {
-    @open_shift(current.number)
+    self = App.in_shift(Shift.new(current.number))
   } else {
     var score_to_beat = @score_to_beat
     if @trip.has_arrived() { score_to_beat = max(@trip.points(), score_to_beat else 0) }
-    self = App { ..App.new(@jam_number), score_to_beat }
+    self = App { ..App.new(@jam_number), screen: :driving, score_to_beat }
   }
-
-  @resume()
 }
 
-// After the last jam comes jam 0. A shift goes on only from the hospital, and only if it isn't
-// over.
+// Goes on from one single trip to another. After the last jam comes jam 0.
 pub fn App.next_jam(edit self) {
-  claim if old @shift is some(was) {
-    if (old @trip).has_arrived() and was.after(old @trip) is some(next) {
-      @shift == next
-    } else {
-      identical(self, old self)
-    }
-  }
+  require @shift is none
 
-  if @shift is some(current) {
-    if not @trip.has_arrived() { return }
-    self = App.in_shift(current.after(@trip) else return)
-  } else {
-    self = App.new(@jam_number +% 1)
-  }
-
-  @resume()
+  self = App { ..App.new(@jam_number +% 1), screen: :driving }
 }
 
+// A shift goes on only from the hospital, and only if it isn't over.
+pub fn App.next_trip(edit self) {
+  claim if old @shift is some(was)
+      and (old @trip).has_arrived()
+      and was.after(old @trip) is some(next) {
+    @shift == next
+  } else {
+    identical(self, old self)
+  }
+
+  current = @shift else return
+  if not @trip.has_arrived() { return }
+  self = App.in_shift(current.after(@trip) else return)
+}
+
+// Every other screen already stands still, and stays up.
 pub fn App.pause(edit self) {
-  @is_paused = true
+  if @screen is not :driving { return }
+  @screen = :paused
   @road_before = @trip.traffic.road
 }
 
 pub fn App.resume(edit self) {
-  @is_paused = false
-  @has_begun = true
+  require @screen is :opening_briefing | :shift_briefing(_) | :paused
+
+  @screen = :driving
 }
 
 pub fn App.obey(edit self, command: Command) {
   // A pause can't be used to steer or to call for free.
-  claim if old @is_paused { identical(self, old self) }
+  claim if old @screen is not :driving { identical(self, old self) }
 
-  // At any other time, steering toward a free cell works.
+  // While driving, steering toward a free cell works.
   claim every cell: Cell {
-    if not old @is_paused and (old @trip).steers_into(command, cell) {
+    if old @screen is :driving and (old @trip).steers_into(command, cell) {
       @trip.traffic.road.ambulance == cell
     }
   }
 
-  if @is_paused { return }
+  if @screen is not :driving { return }
   lane = @trip.traffic.road.ambulance.lane
   @trip.obey(command)
 
@@ -171,13 +197,17 @@ pub fn App.obey(edit self, command: Command) {
 
 pub fn App.tick(edit self) {
   // The clock runs just while the ambulance is being driven.
-  claim @trip.traffic.now
-    == old @trip.traffic.now + if old @is_paused or (old @trip).has_arrived() { 0 } else { 1 }
+  claim @trip.traffic.now == old @trip.traffic.now + if old @screen is :driving { 1 } else { 0 }
 
   // However late the trip is, only arriving stops it.
-  claim @is_paused == (old @is_paused or @trip.has_arrived())
+  claim @screen
+    == if old @screen is :driving and @trip.has_arrived() { :just_arrived } else { old @screen }
 
+  if @screen is not :driving { return }
   @road_before = @trip.traffic.road
-  if not @is_paused { @trip.tick() }
-  if @trip.has_arrived() { @pause() }
+  @trip.tick()
+  if @trip.has_arrived() {
+    @screen = :just_arrived
+    @road_before = @trip.traffic.road
+  }
 }

@@ -16,7 +16,6 @@ pub fn about_to_arrive_late() -> App {
   arrival = 1506
   var app = App.in_shift(Shift.new(7))
   swap_traffic(edit app, empty_road())
-  app.resume()
   for (tick, command) in timed_drive(arrival, swerves: 0) {
     run_until(edit app, tick)
     app.obey(command)

@@ -44,7 +44,7 @@ fn keys(app: App) -> Str {
     return "Enter to drive · R to start the shift over · Q to quit"
   }
 
-  if app.has_begun { return "Enter to drive · R to start over · Q to quit" }
+  if app.screen is :paused { return "Enter to drive · R to start over · Q to quit" }
   "Enter to drive · R to start over · S for a shift · Q to quit"
 }
 

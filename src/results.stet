@@ -53,9 +53,9 @@ pub fn show(app: App) {
     if app.shift is some(current) { show_standing(current, app.trip) }
   })
 
-  if app.save_problem() is some(problem) { records_list.show_problem(problem, "Not saved") }
-  style = if app.has_just_arrived() { faint } else { strong }
-  records_list.show_keys(keys(app), app.save_problem(), style)
+  if app.last_save.problem is some(problem) { records_list.show_problem(problem, "Not saved") }
+  style = if app.screen is :just_arrived { faint } else { strong }
+  records_list.show_keys(keys(app), app.last_save.problem, style)
 }
 
 fn keys(app: App) -> Str {

@@ -4,10 +4,10 @@ import extra/tui { Key }
 import ./app { App }
 import ./briefing
 import ./dashboard
-import ./records_file { RecordsFile }
+import ./records_file { Listing, RecordsFile }
 import ./results
 import ./scene
-import ./shift { Shift, trip_count }
+import ./shift { trip_count }
 import ./summary
 import ./traffic { tick_length }
 import ./trip { Command }
@@ -36,28 +36,24 @@ fn is_pressed(key: Key) -> Bool {
 // This runs again after every key or timer, so change the state only inside a handler, such as
 // `if ui.is_pressed(…)` or `if ui.every(…)`.
 pub fn show(edit app: App, file: RecordsFile) {
-  if app.has_just_arrived() { ignore_slips(edit app) }
+  if app.screen is :just_arrived { ignore_slips(edit app) }
   ui.with_size((columns, rows) => {
     if columns < min_columns or rows < scene.min_height { return ask_for_room(edit app) }
     show_trip(app)
-    if app.is_at_summary and app.shift is some(current) {
-      show_summary(edit app, current, file)
-    } else if app.trip.has_arrived() {
-      show_results(edit app, file)
-    } else if not app.has_begun and app.shift is some(current) {
-      show_shift_briefing(edit app, current.number)
-    } else if app.is_paused {
-      show_briefing(edit app, file)
-    } else {
-      drive(edit app, file)
+    match app.screen {
+      :opening_briefing => show_opening_briefing(edit app, file)
+      :shift_briefing(listing) => show_shift_briefing(edit app, listing)
+      :driving => drive(edit app, file)
+      :paused => show_pause(edit app)
+      :just_arrived | :results => show_results(edit app, file)
+      :summary => show_summary(edit app, file)
     }
   })
 }
 
 // The records are read afresh, since another game may have saved one.
 pub fn open_shift(edit app: App, number: shift.Number, file: RecordsFile) {
-  app.open_shift(number)
-  app.listing = file.read()
+  app.open_shift(number, file.read())
 }
 
 // This takes the keys before any screen can, including the one for a terminal that's too small.
@@ -69,24 +65,20 @@ fn ignore_slips(edit app: App) {
 // Saves the shift if it's over.
 fn save(edit app: App, file: RecordsFile) {
   record = app.record() else return
-  app.listing = file.add(record)
+  listing = file.add(record)
 
   // A save may have to wait. This keeps that time out of the timers, which would otherwise be due
   // at once, and let through the keys that were pressed meanwhile.
   ui.repaint()
+  app.note_save(listing, ui.elapsed())
 }
 
 fn save_again_on_enter(edit app: App, file: RecordsFile) {
   // A try saves what the shift earned, and a shift that has been saved isn't saved again.
   claim before RecordsFile.add(_, record) { last App.record returned found and found == record }
-  claim if old app.listing.problem is none { RecordsFile.add never called }
+  claim if old app.last_save.problem is none { RecordsFile.add never called }
 
-  if app.save_problem() is not none and is_pressed(:enter) and ui.elapsed() >= app.next_try_at {
-    save(edit app, file)
-
-    // Presses pile up while a try waits, and each of them would freeze the game again.
-    if app.listing.problem == :disk(:busy) { app.next_try_at = ui.elapsed() + tick_length }
-  }
+  if is_pressed(:enter) and app.may_save_again(ui.elapsed()) { save(edit app, file) }
 }
 
 fn quit_on_q() {
@@ -95,6 +87,10 @@ fn quit_on_q() {
 
 fn resume_on_enter(edit app: App) {
   if is_pressed(:enter) or is_pressed(:char('p')) { app.resume() }
+}
+
+fn retry_on_r(edit app: App) {
+  if is_pressed(:char('r')) { app.retry() }
 }
 
 fn open_shift_on_s(edit app: App, file: RecordsFile) {
@@ -126,20 +122,29 @@ fn dialog(name: Str, title: Str, children: fn()) {
   ui.dialog(name, title, width: :fixed(min_columns), gap: 1, children)
 }
 
-fn show_briefing(edit app: App, file: RecordsFile) {
-  title = if app.has_begun { "Paused" } else { "Make Way Six Lanes" }
-  dialog("briefing", title, () => {
+fn show_opening_briefing(edit app: App, file: RecordsFile) {
+  dialog("briefing", "Make Way Six Lanes", () => {
     briefing.show(app)
-    if not app.has_begun { open_shift_on_s(edit app, file) }
+    open_shift_on_s(edit app, file)
     resume_on_enter(edit app)
-    if is_pressed(:char('r')) { app.retry() }
+    retry_on_r(edit app)
     quit_on_q()
   })
 }
 
-fn show_shift_briefing(edit app: App, number: shift.Number) {
-  dialog("shift", "Shift {number}", () => {
-    briefing.show_shift(app.listing)
+fn show_pause(edit app: App) {
+  dialog("pause", "Paused", () => {
+    briefing.show(app)
+    resume_on_enter(edit app)
+    retry_on_r(edit app)
+    quit_on_q()
+  })
+}
+
+// A shift has the number of its first jam.
+fn show_shift_briefing(edit app: App, listing: Listing) {
+  dialog("shift", "Shift {app.jam_number}", () => {
+    briefing.show_shift(listing)
     resume_on_enter(edit app)
     quit_on_q()
   })
@@ -151,20 +156,27 @@ fn show_results(edit app: App, file: RecordsFile) {
     results.show(app)
     save_again_on_enter(edit app, file)
     if app.shift is none { open_shift_on_s(edit app, file) }
-    if is_pressed(:char('r')) { app.retry() }
+    retry_on_r(edit app)
     if is_pressed(:char('n')) {
-      if app.is_shift_over() { app.open_summary() } else { app.next_jam() }
+      if app.shift is none {
+        app.next_jam()
+      } else if app.is_shift_over() {
+        app.open_summary()
+      } else {
+        app.next_trip()
+      }
     }
 
     quit_on_q()
   })
 }
 
-fn show_summary(edit app: App, current: Shift, file: RecordsFile) {
+fn show_summary(edit app: App, file: RecordsFile) {
+  current = app.shift else panic("only a shift has a summary")
   dialog("summary", "Shift {current.number} is over", () => {
-    summary.show(current, app.trip, app.listing)
+    summary.show(current, app.trip, app.last_save)
     save_again_on_enter(edit app, file)
-    if is_pressed(:char('r')) { app.retry() }
+    retry_on_r(edit app)
     if is_pressed(:char('n')) { open_shift(edit app, current.number +% trip_count, file) }
     quit_on_q()
   })
@@ -173,7 +185,8 @@ fn show_summary(edit app: App, current: Shift, file: RecordsFile) {
 fn drive(edit app: App, file: RecordsFile) {
   // No slip of a finger can throw the trip away.
   claim ui.quit never called
-  claim App.retry never called and App.next_jam never called and App.open_shift never called
+  claim App.retry never called and App.open_shift never called
+  claim App.next_jam never called and App.next_trip never called
   claim app.trip.traffic.now >= old app.trip.traffic.now
 
   // The steering keys are always listened for, and a press is always passed on.

@@ -147,7 +147,7 @@ test "whatever is pressed, the ambulance stays in sight while it's being driven"
   for (key, pause) in steps {
     game.press(every_key[key])
     game.wait(pause)
-    expect game.app.is_paused or game.screen().contains("█+█")
+    expect game.app.screen is not :driving or game.screen().contains("█+█")
   }
 }
 

@@ -116,7 +116,7 @@ test "while driving, no letter, arrow or Space quits the game or restarts the tr
     game.press(key)
     expect not game.session.has_quit()
     expect game.app.jam_number == 7 and game.app.trip.traffic.now == 10
-    expect game.app.is_paused == (key is "p" | "P" | "q" | "Q")
+    expect game.app.screen == if key is "p" | "P" | "q" | "Q" { :paused } else { :driving }
   }
 }
 
@@ -146,7 +146,7 @@ test "Q quits at any size, but pauses first if the ambulance is being driven" (
   game.wait(2)
   if not is_paused and columns >= 75 and rows >= 22 {
     game.press("q")
-    expect game.app.is_paused and not game.session.has_quit()
+    expect game.app.screen is :paused and not game.session.has_quit()
   }
 
   game.press("q")

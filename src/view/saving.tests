@@ -4,7 +4,7 @@ import system { FakeDisk, FsError }
 import tasks
 import extra/tui { Style }
 import /src/records { Record, Records }
-import /src/records_file { Problem, RecordsFile, add_slowly, file }
+import /src/records_file { Listing, Problem, RecordsFile, add_slowly, file }
 import /src/traffic { tick_length }
 import /src/view { Game, enter, last_trip_keys, retry_key, shift_help, summary_keys, usual_sizes }
 
@@ -198,7 +198,8 @@ test "every reason fits the tallest results and the tallest summary at 75 by 22"
   whole.finish_shift()
   problems: List<Problem> = [:no_home, :no_folder, :not_records, :size_limit]
   for problem in problems + FsError.all.map(reason => Problem.disk(reason)) {
-    (cut.app.listing.problem, whole.app.listing.problem) = (problem, problem)
+    cut.app.note_save(Listing { ..cut.app.last_save, problem }, 0s)
+    whole.app.note_save(Listing { ..whole.app.last_save, problem }, 0s)
     unsaved = "Not saved: {problem.why()}. {retry_key}"
     expect cut.read_dialog((75, 22)).ends_with("The shift is over {unsaved} {last_trip_keys}")
     expect whole.read_dialog((75, 22)).ends_with("5 5000 5 4 of 4 {unsaved} {summary_keys}")
@@ -276,7 +277,7 @@ test "each try goes as if the shift had just ended, and loses no record that it 
         _ = file_in_folder().add(other)
         _ = held.add(other)
       }
-      :to_summary => if not game.app.is_at_summary { game.press("n") }
+      :to_summary => if game.app.screen is not :summary { game.press("n") }
       :try_again(met) => {
         with_trouble(met, () => game.press(enter))
         if trouble is not none {
@@ -327,7 +328,7 @@ test "a save gives up on a stuck program after two seconds, and a later try keep
   expect game.read_dialog((75, 22)).contains("1 68 3 0 of 4 {unsaved}")
   game.press(enter)
   expect game.read_dialog((75, 22)).ends_with("On time {rows} {summary_keys}")
-  expect file().read().records == game.app.listing.records
+  expect file().read().records == game.app.last_save.records
 }
 
 test "R, and N at the summary, give up a shift that isn't saved" {

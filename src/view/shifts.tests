@@ -121,7 +121,7 @@ test "each trip's results give the total so far and what's next, and N drives on
     (850, 12, "3 of 4 · In labor", 80, 564, 1737, "Donor heart, limit 2:05.0"),
     (700, 200, "4 of 4 · Donor heart", 100, 857, 2594, "The shift is over"),
   ] {
-    expect game.screen().contains("Trip {trip}\n") and not game.app.is_paused
+    expect game.screen().contains("Trip {trip}\n") and game.app.screen is :driving
     game.arrive_at(ticks, jolts)
     game.expect_all(["× {ride}%", "Score    {points} ", "Total    {total} ", "Next     {next}"])
 
@@ -332,7 +332,7 @@ test "at the summary, N opens the shift four on, R starts this one over and Q qu
   expect next.app == Game.at_briefing(:shift(2)).app
   again.press("r")
   expect again.app.trip == App.new(4294967294).trip and again.app.shift == Shift.new(4294967294)
-  expect not again.app.is_paused and not again.app.is_at_summary
+  expect again.app.screen is :driving
   game.press(each("q", "Q"))
   expect game.session.has_quit()
 }
