@@ -3,12 +3,12 @@
 import extra/term_ui as ui
 import extra/tui { Run, Style }
 import ./app { App }
-import ./dashboard { bad, faint, good, signal, strong }
-import ./records_file { Listing }
+import ./records_file { Listing, Problem }
 import ./records_list
 import ./scene
 import ./shift { Passenger }
 import ./trip { Weight }
+import ./widgets { bad, clock, faint, good, key_line, problem_line, reading, signal }
 
 pub fn show(app: App) {
   ui.text(
@@ -17,10 +17,10 @@ pub fn show(app: App) {
   )
 
   ui.column(() => {
-    dashboard.reading("← →", [Run { text: "Change lanes. It jolts at speed." }])
-    dashboard.reading("↑ ↓", [Run { text: "Speed up, or brake. Slow to a crawl behind a car." }])
-    dashboard.reading("A W D", [Run { text: "Aim the siren left, ahead or right." }])
-    dashboard.reading("Space", [Run { text: "Sound it. It takes two seconds to recharge." }])
+    reading("← →", [Run { text: "Change lanes. It jolts at speed." }])
+    reading("↑ ↓", [Run { text: "Speed up, or brake. Slow to a crawl behind a car." }])
+    reading("A W D", [Run { text: "Aim the siren left, ahead or right." }])
+    reading("Space", [Run { text: "Sound it. It takes two seconds to recharge." }])
   })
 
   ui.styled_text([
@@ -36,7 +36,7 @@ pub fn show(app: App) {
   ])
 
   show_truck()
-  ui.label(keys(app), style: strong, align: :center)
+  key_line(keys(app))
 }
 
 fn keys(app: App) -> Str {
@@ -66,7 +66,7 @@ pub fn show_shift(listing: Listing) {
   ui.column(padding: (8, 0), () => {
     ui.label(columns("Trip", "Passenger", "Each jolt counts", "Allowance"), style: faint)
     for at, passenger in Passenger.all {
-      allowance = dashboard.clock(passenger.allowance)
+      allowance = clock(passenger.allowance)
       ui.label(columns("{at + 1}", passenger.title, times(passenger.jolt_weight), allowance))
     }
   })
@@ -79,14 +79,16 @@ pub fn show_shift(listing: Listing) {
       + "The total is the sum of the points earned."
   )
 
-  trouble = if listing.problem == :no_folder {
-    "This shift can't be saved"
-  } else {
-    "No records to show"
-  }
+  ui.column(() => {
+    records_list.show(listing)
+    if listing.problem is some(problem) { problem_line(trouble(problem), problem) }
+  })
 
-  records_list.show(listing, trouble)
-  ui.label("Enter to drive · Q to quit", style: strong, align: :center)
+  key_line("Enter to drive · Q to quit")
+}
+
+fn trouble(problem: Problem) -> Str {
+  if problem is :no_folder { "This shift can't be saved" } else { "No records to show" }
 }
 
 fn columns(trip: Str, passenger: Str, counts: Str, allowance: Str) -> Text {

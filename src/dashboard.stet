@@ -6,13 +6,12 @@ import ./jam { hospital_row }
 import ./road { Direction }
 import ./score
 import ./shift { Leg, Shift, trip_count }
-import ./traffic { Ticks, tick_length }
 import ./trip { Trip, recharge_time }
+import ./widgets { bad, clock, faint, good, reading, signal, strong }
 
 pub const width = 32
 
 const meters_per_row = 5
-const caption_width = 9
 const bar_width = 14
 
 // How long the passenger complains of a jolt.
@@ -20,22 +19,6 @@ const complaint_time = 20
 
 // The time left is yellow from here down.
 const short_time = 150
-
-pub const faint = Style { dim: true }
-pub const strong = Style { bold: true }
-pub const good = Style { color: :green }
-pub const bad = Style { color: :red }
-pub const signal = Style { color: :yellow }
-
-// Writes a time as 1:05.3.
-pub fn clock(ticks: Ticks) -> Text {
-  (seconds, tenths) = (ticks / 10, ticks % 10)
-  "{seconds / 60}:{(seconds % 60).zero_pad(2)}.{tenths}"
-}
-
-expect tick_length == 100ms
-expect clock(0) == "0:00.0"
-expect clock(653) == "1:05.3"
 
 pub fn show(trip: Trip, jam_number: jam.Number, current: Shift?) {
   ui.column(width: :fixed(width), padding: (1, 1), () => {
@@ -55,11 +38,6 @@ pub fn show(trip: Trip, jam_number: jam.Number, current: Shift?) {
     ui.spacer()
     show_keys()
   })
-}
-
-// Shows a caption, and what it's the caption of.
-pub fn reading(caption: Str, runs: [Run]) {
-  ui.styled_text([Run { text: caption.pad_end(caption_width), style: faint }] + runs, wraps: false)
 }
 
 fn gauge(caption: Str, done: Int, total: Int, style: Style, value: Str) {

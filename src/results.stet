@@ -3,11 +3,10 @@ import extra/term_ui as ui
 import extra/tui { Run }
 import ./ambulance { Jolts }
 import ./app { App }
-import ./dashboard { bad, faint, good, reading, signal, strong }
-import ./records_list
 import ./score { Stars, max_stars }
 import ./shift { Shift }
 import ./trip { Trip }
+import ./widgets { bad, clock, faint, good, reading, save_and_keys, signal, strong }
 
 fn verdict(stars: Stars) -> Str {
   match stars {
@@ -33,9 +32,7 @@ pub fn show(app: App) {
 
   // The padding puts these under the stars, and in line with the keys below.
   ui.column(padding: (14, 0), () => {
-    reading("Time", [
-      Run { text: "{dashboard.clock(ticks)}, for {score.time_points(ticks)} points" },
-    ])
+    reading("Time", [Run { text: "{clock(ticks)}, for {score.time_points(ticks)} points" }])
     reading("Ride", [Run { text: if is_late { "{ride}%" } else { "× {ride}%" } }])
     show_jolts(app.trip.jolts)
     reading("Score", [
@@ -53,9 +50,8 @@ pub fn show(app: App) {
     if app.shift is some(current) { show_standing(current, app.trip) }
   })
 
-  if app.last_save.problem is some(problem) { records_list.show_problem(problem, "Not saved") }
   style = if app.screen is :just_arrived { faint } else { strong }
-  records_list.show_keys(keys(app), app.last_save.problem, style)
+  save_and_keys(app.last_save.problem, keys(app), style)
 }
 
 fn keys(app: App) -> Str {
@@ -76,7 +72,7 @@ fn show_standing(current: Shift, trip: Trip) {
   reading("Next", [
     Run {
       text: match current.after(trip) {
-        some(next) => "{next.passenger().title}, limit {dashboard.clock(next.limit())}"
+        some(next) => "{next.passenger().title}, limit {clock(next.limit())}"
         none => "The shift is over"
       },
     },

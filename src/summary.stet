@@ -1,13 +1,13 @@
 // How a shift went. It's shown after the results of its last trip.
 import extra/term_ui as ui
 import extra/tui { Run }
-import ./dashboard { bad, clock, faint, strong }
 import ./records_file { Listing }
 import ./records_list
 import ./shift { Leg, Shift, trip_count }
 import ./trip { Trip }
+import ./widgets { bad, clock, faint, save_and_keys, strong }
 
-pub fn show(current: Shift, last: Trip, listing: Listing) {
+pub fn show(current: Shift, last: Trip, last_save: Listing) {
   ui.column(padding: (8, 0), () => {
     ui.label(columns("Passenger", "Time", "Ride", "Points"), style: faint)
     for leg in current.earlier { show_leg(leg, leg.full_points()) }
@@ -18,9 +18,11 @@ pub fn show(current: Shift, last: Trip, listing: Listing) {
     ])
   })
 
-  records_list.show(listing, trouble: "Not saved")
-  keys = "R to start the shift over · N for the next shift · Q to quit"
-  records_list.show_keys(keys, listing.problem, strong)
+  // Five records and a problem only fit the smallest terminal with no gap between them.
+  ui.column(gap: if last_save.problem is none { 1 } else { 0 }, () => {
+    records_list.show(last_save)
+    save_and_keys(last_save.problem, "R to start the shift over · N for the next shift · Q to quit")
+  })
 }
 
 fn columns(passenger: Str, time: Str, ride: Str, points: Str) -> Text {

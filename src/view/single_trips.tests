@@ -1,8 +1,8 @@
 // A single trip's results, and the best score.
 import system { FakeDisk }
 import /src/app { App }
-import /src/dashboard
 import /src/view { Game, enter, left, up, usual_sizes }
+import /src/widgets { clock }
 
 with Fs, Disk, FileInfo, FileControl = FakeDisk.new()
 
@@ -37,7 +37,7 @@ test "the results of a rough trip show what its jolts cost" {
   points = time_points * ride / 100
   screen = game.screen()
   expect ride < 100 and screen.contains("Ride     × {ride}% ")
-  expect screen.contains("Time     {dashboard.clock(ticks)}, for {time_points} points")
+  expect screen.contains("Time     {clock(ticks)}, for {time_points} points")
   expect screen.contains("Score    {points} ") and screen.contains(" {jolts} from dead stops")
   expect screen.count("★") == stars and screen.count("☆") == 4 - stars
   expect screen.contains(if stars == 0 { "could have walked" } else { "got there in the end" })
@@ -50,7 +50,7 @@ test "the results show all their text, and cover no line of the dashboard in par
   best = game.app.trip.points()
   game.press("r")
   game.arrive(uses_siren: false)
-  (time, points) = (dashboard.clock(game.app.trip.traffic.now), game.app.trip.points())
+  (time, points) = (clock(game.app.trip.traffic.now), game.app.trip.points())
   for size in usual_sizes {
     expect game.read_dialog(size)
       == "At the hospital ☆ ☆ ☆ ☆ The passenger could have walked. "
