@@ -1,12 +1,69 @@
 // How a trip went. It's shown once the ambulance has arrived.
 import extra/term_ui as ui
 import extra/tui { Run }
-import ./ambulance { Jolts }
 import ./app { App }
 import ./score { Stars, max_stars }
 import ./shift { Shift }
 import ./trip { Trip }
 import ./widgets { bad, clock, faint, good, reading, save_and_keys, signal, strong }
+
+const single_trip_keys = "R to retry · N for the next jam · S for a shift · Q to quit"
+const drive_on_keys = "R to start the shift over · N to drive on · Q to quit"
+const last_trip_keys = "R to start the shift over · N for the summary · Q to quit"
+
+pub fn show(app: App) {
+  current = app.shift else return show_single_trip(app)
+  match current.award(app.trip) {
+    :on_time(points) => show_on_time_trip(app, current, points)
+    :late(points, is_cut) => show_late_trip(app, current, points, is_cut)
+  }
+}
+
+fn show_single_trip(app: App) {
+  points = app.trip.points()
+  show_stars(points)
+  figures(() => {
+    show_drive(app.trip, ride_sign: "× ")
+    show_score(points, [comparison(points, app.score_to_beat)])
+  })
+
+  show_keys(app, single_trip_keys)
+}
+
+fn show_on_time_trip(app: App, current: Shift, points: Size) {
+  show_stars(points)
+  figures(() => {
+    show_drive(app.trip, ride_sign: "× ")
+    show_score(points, [])
+    show_standing(current, app.trip)
+  })
+
+  show_keys(app, if app.is_shift_over() { last_trip_keys } else { drive_on_keys })
+}
+
+fn show_late_trip(app: App, current: Shift, points: Size, is_cut: Bool) {
+  time_points = score.time_points(app.trip.traffic.now)
+  show_stars(points)
+  figures(() => {
+    show_drive(app.trip, ride_sign: "")
+    show_score(points, [Run { text: "  late, so half of {time_points}", style: bad }])
+    if is_cut {
+      reading("", [Run { text: "cut so that being late doesn't pay", style: bad }])
+    }
+
+    show_standing(current, app.trip)
+  })
+
+  show_keys(app, last_trip_keys)
+}
+
+fn show_stars(points: Size) {
+  stars = score.stars(points)
+  ui.column(() => {
+    ui.label("★ ".repeat(stars) + "☆ ".repeat(max_stars - stars), style: signal, align: :center)
+    ui.label(verdict(stars), align: :center)
+  })
+}
 
 fn verdict(stars: Stars) -> Str {
   match stars {
@@ -18,71 +75,21 @@ fn verdict(stars: Stars) -> Str {
   }
 }
 
-pub fn show(app: App) {
-  leg = app.shift.map(current => current.leg(app.trip))
-  ticks = app.trip.traffic.now
-  points = app.shift?.points(app.trip) else app.trip.points()
-  is_late = leg?.is_late() else false
-  ride = score.smoothness(app.trip.jolts.total())
-  stars = score.stars(points)
-  ui.column(() => {
-    ui.label("★ ".repeat(stars) + "☆ ".repeat(max_stars - stars), style: signal, align: :center)
-    ui.label(verdict(stars), align: :center)
-  })
+// The padding puts these under the stars, and in line with the keys below.
+fn figures(children: fn()) { ui.column(padding: (14, 0), children) }
 
-  // The padding puts these under the stars, and in line with the keys below.
-  ui.column(padding: (14, 0), () => {
-    reading("Time", [Run { text: "{clock(ticks)}, for {score.time_points(ticks)} points" }])
-    reading("Ride", [Run { text: if is_late { "{ride}%" } else { "× {ride}%" } }])
-    show_jolts(app.trip.jolts)
-    reading("Score", [
-      Run { text: "{points}", style: strong },
-      if is_late {
-        Run { text: "  late, so half of {score.time_points(ticks)}", style: bad }
-      } else {
-        comparison(points, app.score_to_beat)
-      },
-    ])
-    if leg is some(late) and is_late and points < late.late_points() {
-      reading("", [Run { text: "cut so that being late doesn't pay", style: bad }])
-    }
-
-    if app.shift is some(current) { show_standing(current, app.trip) }
-  })
-
-  style = if app.screen is :just_arrived { faint } else { strong }
-  save_and_keys(app.last_save.problem, keys(app), style)
-}
-
-fn keys(app: App) -> Str {
-  if app.shift is none {
-    return "R to retry · N for the next jam · S for a shift · Q to quit"
-  }
-
-  if app.is_shift_over() {
-    return "R to start the shift over · N for the summary · Q to quit"
-  }
-
-  "R to start the shift over · N to drive on · Q to quit"
-}
-
-fn show_standing(current: Shift, trip: Trip) {
-  ui.label("")
-  reading("Total", [Run { text: "{current.total(trip)}", style: strong }, Run { text: " so far" }])
-  reading("Next", [
-    Run {
-      text: match current.after(trip) {
-        some(next) => "{next.passenger().title}, limit {clock(next.limit())}"
-        none => "The shift is over"
-      },
-    },
-  ])
-}
-
-fn show_jolts(jolts: Jolts) {
+// The time, the ride and the jolts. The ride's sign says whether it's multiplied in.
+fn show_drive(trip: Trip, ride_sign: Str) {
+  (ticks, jolts) = (trip.traffic.now, trip.jolts)
+  reading("Time", [Run { text: "{clock(ticks)}, for {score.time_points(ticks)} points" }])
+  reading("Ride", [Run { text: "{ride_sign}{score.smoothness(jolts.total())}%" }])
   reading("Jolts", [Run { text: "{jolts.swerves} from swerves" }])
   reading("", [Run { text: "{jolts.hard_braking} from hard braking" }])
   reading("", [Run { text: "{jolts.dead_stops} from dead stops" }])
+}
+
+fn show_score(points: Size, remark: [Run]) {
+  reading("Score", [Run { text: "{points}", style: strong }] + remark)
 }
 
 fn comparison(points: Size, score_to_beat: Size?) -> Run {
@@ -92,4 +99,24 @@ fn comparison(points: Size, score_to_beat: Size?) -> Run {
   } else {
     Run { text: "  your best is {best}", style: faint }
   }
+}
+
+fn show_standing(current: Shift, trip: Trip) {
+  next = match current.after(trip) {
+    some(after) => "{after.passenger().title}, limit {clock(after.limit())}"
+    none => "The shift is over"
+  }
+
+  ui.label("")
+  reading("Total", [Run { text: "{current.total(trip)}", style: strong }, Run { text: " so far" }])
+  reading("Next", [Run { text: next }])
+}
+
+// The keys are gray for as long as they do nothing.
+fn show_keys(app: App, keys: Str) {
+  save_and_keys(
+    app.last_save.problem,
+    keys,
+    if app.screen is :just_arrived { faint } else { strong },
+  )
 }

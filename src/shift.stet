@@ -167,6 +167,22 @@ pub fn Shift.points(self, trip: Trip) -> Size {
   min(leg.late_points(), lowest - @earlier_points())
 }
 
+// What a trip earns, and by which rule.
+pub type Award = on_time(points: Size) | late(points: Size, is_cut: Bool)
+
+pub fn Shift.award(self, trip: Trip) -> Award {
+  spec driven = @leg(trip)
+  claim match result {
+    :on_time(points) => driven.ticks <= driven.limit and points == @points(trip)
+    :late(points, is_cut) => driven.ticks > driven.limit
+      and points == @points(trip)
+      and is_cut == (points != earnings(driven))
+  }
+
+  (leg, points) = (@leg(trip), @points(trip))
+  if leg.is_late() { :late(points, points < leg.late_points()) } else { :on_time(points) }
+}
+
 pub fn Shift.total(self, trip: Trip) -> Size {
   claim is_total_of(@earlier + [@leg(trip)], result)
   claim if @after(trip) is none { is_whole_shift(@earlier + [@leg(trip)]) }
