@@ -35,15 +35,15 @@ pub fn Leg.time_left(self) -> Ticks? { Ticks.of(@limit - @ticks) }
 pub fn Leg.ride(self) -> Percent { score.smoothness(@jolts) }
 
 // What it earns if it's on time.
-pub fn Leg.full_points(self) -> Size {
-  claim result == worth(@ticks, @jolts)
+pub fn Leg.on_time_points(self) -> Size {
+  claim result == time_times_ride(@ticks, @jolts)
 
   score.points(@ticks, @jolts)
 }
 
 // What it earns if it's late, unless that would beat being on time.
 pub fn Leg.late_points(self) -> Size {
-  claim if @ticks > @limit { result == earnings(self) }
+  claim if @ticks > @limit { result == points_before_cut(self) }
 
   score.time_points(@ticks) / 2
 }
@@ -70,7 +70,7 @@ fn lowest_on_time(legs: [Leg], allowed: Ticks) -> Size {
   for ticks in 0..slowest {
     invariant every times: List<Ticks> {
       if fits(times, legs, allowed) and (times[0] < ticks or times[0] == slowest) {
-        lowest <= total_in(times, legs)
+        lowest <= total_if_retimed(times, legs)
       }
     }
 
@@ -128,42 +128,46 @@ pub fn Shift.leg(self, trip: Trip) -> Leg {
 pub fn Shift.legs(self, trip: Trip) -> List<Leg> { copy @earlier + [@leg(trip)] }
 
 fn Shift.earlier_points(self) -> Size {
-  claim result == uncut_total(@earlier)
+  claim result == total_before_cut(@earlier)
 
-  @earlier.sum(leg => leg.full_points())
+  @earlier.sum(leg => leg.on_time_points())
 }
 
 // What the trip earns. A late one's half is cut where the shift would otherwise total more than a
 // quicker one that's on time, which would break rule 6.
 pub fn Shift.points(self, trip: Trip) -> Size {
-  claim is_total_of(@earlier + [@leg(trip)], uncut_total(@earlier) + result)
+  claim is_total_of(@earlier + [@leg(trip)], total_before_cut(@earlier) + result)
 
   // A trip that's on time, or has a ride of 50% or more, is never cut.
   spec driven = @leg(trip)
-  claim if driven.ticks <= driven.limit or driven.jolts <= 100 { result == earnings(driven) }
+  claim if driven.ticks <= driven.limit or driven.jolts <= 100 {
+    result == points_before_cut(driven)
+  }
 
   // A late trip never earns less than half of what its time and its ride are worth.
-  claim result >= worth(driven.ticks, driven.jolts) / 2
+  claim result >= time_times_ride(driven.ticks, driven.jolts) / 2
 
   // Being late never earns more than arriving by the limit with the same ride.
-  claim result <= worth(min(driven.ticks, driven.limit), driven.jolts)
+  claim result <= time_times_ride(min(driven.ticks, driven.limit), driven.jolts)
 
   leg = @leg(trip)
-  proof full_total_is_a_floor(@earlier + [leg], allowances(@earlier.size + 1))
-  prove uncut_total(@earlier) == full_total(@earlier)
-  prove uncut_total(@earlier + [leg]) == uncut_total(@earlier) + earnings(leg)
-  prove full_total(@earlier + [leg]) == uncut_total(@earlier) + worth(leg.ticks, leg.jolts)
-  if not leg.is_late() { return leg.full_points() }
+  proof none_late_is_a_floor(@earlier + [leg], allowances(@earlier.size + 1))
+  prove total_before_cut(@earlier) == total_if_none_late(@earlier)
+  prove total_before_cut(@earlier + [leg]) == total_before_cut(@earlier) + points_before_cut(leg)
+  prove total_if_none_late(@earlier + [leg])
+    == total_before_cut(@earlier) + time_times_ride(leg.ticks, leg.jolts)
+  if not leg.is_late() { return leg.on_time_points() }
 
   // Only a ride of under 50% could make it pay to be late.
-  proof half_is_no_more_than_full(leg)
-  if leg.late_points() <= leg.full_points() { return leg.late_points() }
+  proof half_needs_no_cut(leg)
+  if leg.late_points() <= leg.on_time_points() { return leg.late_points() }
   allowed = @earlier.sum(before => before.ticks) + leg.limit
   prove allowed == allowances(@earlier.size + 1)
   lowest = lowest_on_time(@legs(trip), allowed)
   spec at_limit = @earlier + [Leg { ..leg, ticks: leg.limit }]
   proof on_time_is_a_ceiling(at_limit, @earlier + [leg], allowed, lowest)
-  prove full_total(at_limit) == uncut_total(@earlier) + worth(leg.limit, leg.jolts)
+  prove total_if_none_late(at_limit)
+    == total_before_cut(@earlier) + time_times_ride(leg.limit, leg.jolts)
   min(leg.late_points(), lowest - @earlier_points())
 }
 
@@ -176,7 +180,7 @@ pub fn Shift.award(self, trip: Trip) -> Award {
     :on_time(points) => driven.ticks <= driven.limit and points == @points(trip)
     :late(points, is_cut) => driven.ticks > driven.limit
       and points == @points(trip)
-      and is_cut == (points != earnings(driven))
+      and is_cut == (points != points_before_cut(driven))
   }
 
   (leg, points) = (@leg(trip), @points(trip))
@@ -240,12 +244,14 @@ pub proof fn better_shift_never_totals_less(
   } else {
     // Both end late on this trip, and any on-time times of the better shift fit the worse one too.
     prove better.size == worse.size
-    prove every at in 0..worse.size { earnings(better[at]) >= earnings(worse[at]) } by {
-      earnings_fall(better[at], worse[at])
+    prove every at in 0..worse.size {
+      points_before_cut(better[at]) >= points_before_cut(worse[at])
+    } by {
+      points_before_cut_fall(better[at], worse[at])
     }
 
     prove every times: List<Ticks> {
-      if fits(times, better, allowed) { worse_total <= total_in(times, better) }
+      if fits(times, better, allowed) { worse_total <= total_if_retimed(times, better) }
     } by {
       smoother_earns_more(times, better, worse)
     }
@@ -266,20 +272,24 @@ spec fn limit_after(earlier: [Leg]) -> Int {
 }
 
 // The points for time, times the ride.
-spec fn worth(ticks: Int, jolts: Size) -> Int {
+spec fn time_times_ride(ticks: Int, jolts: Size) -> Int {
   claim result >= 0
 
   (600_000 / max(ticks, 1)) * (10_000 / (100 + jolts)) / 100
 }
 
 // A late trip earns half its points for time, before any cut.
-spec fn earnings(leg: Leg) -> Int {
+spec fn points_before_cut(leg: Leg) -> Int {
   claim result >= 0
 
-  if leg.ticks > leg.limit { 600_000 / leg.ticks / 2 } else { worth(leg.ticks, leg.jolts) }
+  if leg.ticks > leg.limit {
+    600_000 / leg.ticks / 2
+  } else {
+    time_times_ride(leg.ticks, leg.jolts)
+  }
 }
 
-spec fn uncut_total(legs: [Leg]) -> Int { legs.sum(leg => earnings(leg)) }
+spec fn total_before_cut(legs: [Leg]) -> Int { legs.sum(leg => points_before_cut(leg)) }
 
 // Each trip is given a time that's no slower than its own, and they take `allowed` at most.
 spec fn fits(times: [Ticks], legs: [Leg], allowed: Int) -> Bool {
@@ -289,22 +299,22 @@ spec fn fits(times: [Ticks], legs: [Leg], allowed: Int) -> Bool {
 }
 
 // What the trips would earn in those times, if they were all on time.
-spec fn total_in(times: [Ticks], legs: [Leg]) -> Int {
+spec fn total_if_retimed(times: [Ticks], legs: [Leg]) -> Int {
   if times.is_empty() or legs.is_empty() { return 0 }
-  worth(times[0], legs[0].jolts) + total_in(times[1..], legs[1..])
+  time_times_ride(times[0], legs[0].jolts) + total_if_retimed(times[1..], legs[1..])
 }
 
 // Some times that fit earn just this total.
 spec fn is_on_time_total(legs: [Leg], allowed: Int, total: Int) -> Bool {
   any times: List<Ticks> {
-    fits(times, legs, allowed) and total == total_in(times, legs)
+    fits(times, legs, allowed) and total == total_if_retimed(times, legs)
   }
 }
 
 // No times that fit earn less than this total.
 spec fn is_at_most_on_time(legs: [Leg], allowed: Int, total: Int) -> Bool {
   every times: List<Ticks> {
-    if fits(times, legs, allowed) { total <= total_in(times, legs) }
+    if fits(times, legs, allowed) { total <= total_if_retimed(times, legs) }
   }
 }
 
@@ -322,9 +332,9 @@ spec fn allowances(trips: Int) -> Int {
 // time, if that's less.
 spec fn is_total_of(legs: [Leg], total: Int) -> Bool {
   allowed = allowances(legs.size)
-  total <= uncut_total(legs)
+  total <= total_before_cut(legs)
     and is_at_most_on_time(legs, allowed, total)
-    and (total == uncut_total(legs) or is_on_time_total(legs, allowed, total))
+    and (total == total_before_cut(legs) or is_on_time_total(legs, allowed, total))
 }
 
 // The trips go on until the fourth, or until one is late.

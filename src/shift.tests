@@ -27,7 +27,7 @@ fn play(drives: [(Int, Int)]) -> (Shift, Trip) {
 
 // What each of the shift's trips earns.
 fn earned(shift: Shift, last: Trip) -> List<Size> {
-  shift.earlier.map(leg => leg.full_points()) + [shift.points(last)]
+  shift.earlier.map(leg => leg.on_time_points()) + [shift.points(last)]
 }
 
 test "time that's left is added to the next limit, and each passenger counts jolts their own way" {

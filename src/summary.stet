@@ -10,7 +10,7 @@ import ./widgets { bad, clock, faint, save_and_keys, strong }
 pub fn show(current: Shift, last: Trip, last_save: Listing) {
   ui.column(padding: (8, 0), () => {
     ui.label(columns("Passenger", "Time", "Ride", "Points"), style: faint)
-    for leg in current.earlier { show_leg(leg, leg.full_points()) }
+    for leg in current.earlier { show_leg(leg, leg.on_time_points()) }
     show_leg(current.leg(last), current.points(last))
     ui.styled_text([
       Run { text: columns("Total", "", "", "{current.total(last)}"), style: strong },

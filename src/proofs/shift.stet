@@ -2,17 +2,19 @@
 part of shift
 
 // What the trips would earn if none were counted as late.
-spec fn full_total(legs: [Leg]) -> Int { legs.sum(leg => worth(leg.ticks, leg.jolts)) }
+spec fn total_if_none_late(legs: [Leg]) -> Int {
+  legs.sum(leg => time_times_ride(leg.ticks, leg.jolts))
+}
 
-proof fn worth_falls(ticks: Int, jolts: Size, more_ticks: Int, more_jolts: Size) {
+proof fn time_times_ride_falls(ticks: Int, jolts: Size, more_ticks: Int, more_jolts: Size) {
   require ticks <= more_ticks and jolts <= more_jolts
-  claim worth(ticks, jolts) >= worth(more_ticks, more_jolts)
+  claim time_times_ride(ticks, jolts) >= time_times_ride(more_ticks, more_jolts)
 }
 
 // This gives the prover the times that an `any` asks for.
 proof fn name_times(times: List<Ticks>, legs: [Leg], allowed: Int, total: Int) {
   require legs.size <= 4
-  require fits(times, legs, allowed) and total == total_in(times, legs)
+  require fits(times, legs, allowed) and total == total_if_retimed(times, legs)
   claim is_on_time_total(legs, allowed, total)
 }
 
@@ -21,10 +23,10 @@ proof fn one_trip(legs: [Leg], allowed: Ticks) {
   require legs.size == 1
 
   spec slowest = min(legs[0].ticks, allowed)
-  claim is_on_time_total(legs, allowed, worth(slowest, legs[0].jolts))
-  claim is_at_most_on_time(legs, allowed, worth(slowest, legs[0].jolts))
+  claim is_on_time_total(legs, allowed, time_times_ride(slowest, legs[0].jolts))
+  claim is_at_most_on_time(legs, allowed, time_times_ride(slowest, legs[0].jolts))
 
-  name_times([slowest], legs, allowed, worth(slowest, legs[0].jolts))
+  name_times([slowest], legs, allowed, time_times_ride(slowest, legs[0].jolts))
 }
 
 // Once the first trip's time is picked, the lowest total comes from the lowest of the rest.
@@ -33,14 +35,14 @@ proof fn first_trip(legs: [Leg], allowed: Ticks, ticks: Ticks, after: Int) {
   require is_on_time_total(legs[1..], allowed - ticks, after)
   require is_at_most_on_time(legs[1..], allowed - ticks, after)
 
-  spec total = worth(ticks, legs[0].jolts) + after
+  spec total = time_times_ride(ticks, legs[0].jolts) + after
   claim is_on_time_total(legs, allowed, total)
   claim every times: List<Ticks> {
-    if fits(times, legs, allowed) and times[0] == ticks { total <= total_in(times, legs) }
+    if fits(times, legs, allowed) and times[0] == ticks { total <= total_if_retimed(times, legs) }
   }
 
   prove every later: List<Ticks> {
-    if fits(later, legs[1..], allowed - ticks) and after == total_in(later, legs[1..]) {
+    if fits(later, legs[1..], allowed - ticks) and after == total_if_retimed(later, legs[1..]) {
       is_on_time_total(legs, allowed, total)
     }
   } by {
@@ -50,18 +52,18 @@ proof fn first_trip(legs: [Leg], allowed: Ticks, ticks: Ticks, after: Int) {
 
 proof fn quicker_earns_more(times: [Ticks], legs: [Leg]) {
   require times.size == legs.size and every at, leg in legs { times[at] <= leg.ticks }
-  claim total_in(times, legs) >= full_total(legs)
+  claim total_if_retimed(times, legs) >= total_if_none_late(legs)
 
   if legs.is_empty() { return }
-  worth_falls(times[0], legs[0].jolts, legs[0].ticks, legs[0].jolts)
+  time_times_ride_falls(times[0], legs[0].jolts, legs[0].ticks, legs[0].jolts)
   quicker_earns_more(times[1..], legs[1..])
 }
 
-proof fn full_total_is_a_floor(legs: [Leg], allowed: Int) {
-  claim is_at_most_on_time(legs, allowed, full_total(legs))
+proof fn none_late_is_a_floor(legs: [Leg], allowed: Int) {
+  claim is_at_most_on_time(legs, allowed, total_if_none_late(legs))
 
   prove every times: List<Ticks> {
-    if fits(times, legs, allowed) { full_total(legs) <= total_in(times, legs) }
+    if fits(times, legs, allowed) { total_if_none_late(legs) <= total_if_retimed(times, legs) }
   } by {
     quicker_earns_more(times, legs)
   }
@@ -69,7 +71,7 @@ proof fn full_total_is_a_floor(legs: [Leg], allowed: Int) {
 
 proof fn smoother_earns_more(times: [Ticks], smoother: [Leg], legs: [Leg]) {
   require smoother.size == legs.size and every at, leg in legs { smoother[at].jolts <= leg.jolts }
-  claim total_in(times, smoother) >= total_in(times, legs)
+  claim total_if_retimed(times, smoother) >= total_if_retimed(times, legs)
 
   if times.is_empty() or legs.is_empty() { return }
   smoother_earns_more(times[1..], smoother[1..], legs[1..])
@@ -77,7 +79,8 @@ proof fn smoother_earns_more(times: [Ticks], smoother: [Leg], legs: [Leg]) {
 
 proof fn own_times(times: [Ticks], legs: [Leg]) {
   require times.size == legs.size and every at, leg in legs { times[at] == leg.ticks }
-  claim total_in(times, legs) == full_total(legs) and times.sum() == legs.sum(leg => leg.ticks)
+  claim total_if_retimed(times, legs) == total_if_none_late(legs)
+    and times.sum() == legs.sum(leg => leg.ticks)
 
   if legs.is_empty() { return }
   own_times(times[1..], legs[1..])
@@ -91,7 +94,7 @@ proof fn on_time_is_a_ceiling(better: [Leg], legs: [Leg], allowed: Int, total: I
     better[at].ticks <= leg.ticks and better[at].jolts <= leg.jolts
   }
 
-  claim total <= full_total(better)
+  claim total <= total_if_none_late(better)
 
   times = better.map(leg => leg.ticks)
   own_times(times, better)
@@ -102,22 +105,24 @@ proof fn on_time_is_a_ceiling(better: [Leg], legs: [Leg], allowed: Int, total: I
 proof fn on_time_trips_are_kept(legs: [Leg], total: Int, count: Int) {
   require is_total_of(legs, total) and 0 <= count <= legs.size
   require every leg in legs[..count] { leg.ticks <= leg.limit }
-  claim total >= full_total(legs[..count])
+  claim total >= total_if_none_late(legs[..count])
 
-  full_total_is_a_floor(legs, allowances(legs.size))
-  prove uncut_total(legs[..count]) == full_total(legs[..count])
-  prove uncut_total(legs) >= uncut_total(legs[..count])
-  prove full_total(legs) >= full_total(legs[..count])
+  none_late_is_a_floor(legs, allowances(legs.size))
+  prove total_before_cut(legs[..count]) == total_if_none_late(legs[..count])
+  prove total_before_cut(legs) >= total_before_cut(legs[..count])
+  prove total_if_none_late(legs) >= total_if_none_late(legs[..count])
 }
 
-proof fn earnings_fall(better: Leg, worse: Leg) {
+proof fn points_before_cut_fall(better: Leg, worse: Leg) {
   require better.ticks <= worse.ticks and better.jolts <= worse.jolts
   require (better.ticks > better.limit) == (worse.ticks > worse.limit)
-  claim earnings(better) >= earnings(worse)
+  claim points_before_cut(better) >= points_before_cut(worse)
 
-  worth_falls(better.ticks, better.jolts, worse.ticks, worse.jolts)
+  time_times_ride_falls(better.ticks, better.jolts, worse.ticks, worse.jolts)
 }
 
-proof fn half_is_no_more_than_full(leg: Leg) {
-  claim if leg.jolts <= 100 { earnings(leg) <= worth(leg.ticks, leg.jolts) }
+proof fn half_needs_no_cut(leg: Leg) {
+  claim if leg.jolts <= 100 {
+    points_before_cut(leg) <= time_times_ride(leg.ticks, leg.jolts)
+  }
 }
