@@ -1,9 +1,51 @@
-// The lemmas behind a late trip's points. None of this is part of the game.
+// The proof of rule 6 for a shift's total, and the lemmas that it and a late trip's points rest on.
 part of shift
 
-// What the trips would earn if none were counted as late.
-spec fn total_if_none_late(legs: [Leg]) -> Int {
-  legs.sum(leg => time_times_ride(leg.ticks, leg.jolts))
+// Of two shifts that are over, the one that was no slower and no rougher on any trip that both
+// drove has a total that's no lower. That holds whichever trips were late.
+pub proof fn better_shift_never_totals_less(
+  better: [Leg],
+  better_total: Int,
+  worse: [Leg],
+  worse_total: Int,
+) {
+  require is_whole_shift(better) and is_total_of(better, better_total)
+  require is_whole_shift(worse) and is_total_of(worse, worse_total)
+  require every at in 0..min(better.size, worse.size) {
+    better[at].ticks <= worse[at].ticks and better[at].jolts <= worse[at].jolts
+  }
+
+  claim better_total >= worse_total
+
+  // The better shift has at least as much time for each trip, so it gets at least as far.
+  prove every at in 0..min(better.size, worse.size) { better[at].limit >= worse[at].limit }
+
+  // So it has a trip to compare with the worse shift's last.
+  prove better.size >= worse.size
+
+  allowed = allowances(worse.size)
+  last = worse.size - 1
+  if better[last].ticks <= better[last].limit {
+    // The worse shift totals no more than these trips, and the better one no less.
+    both = better[..worse.size]
+    prove both.sum(leg => leg.ticks) <= allowed
+    on_time_is_a_ceiling(both, worse, allowed, worse_total)
+    on_time_trips_are_kept(better, better_total, worse.size)
+  } else {
+    // Both end late on this trip, and any on-time times of the better shift fit the worse one too.
+    prove better.size == worse.size
+    prove every at in 0..worse.size {
+      points_before_cut(better[at]) >= points_before_cut(worse[at])
+    } by {
+      points_before_cut_fall(better[at], worse[at])
+    }
+
+    prove every times: List<Ticks> {
+      if fits(times, better, allowed) { worse_total <= total_if_retimed(times, better) }
+    } by {
+      smoother_earns_more(times, better, worse)
+    }
+  }
 }
 
 proof fn time_times_ride_falls(ticks: Int, jolts: Size, more_ticks: Int, more_jolts: Size) {
@@ -121,8 +163,33 @@ proof fn points_before_cut_fall(better: Leg, worse: Leg) {
   time_times_ride_falls(better.ticks, better.jolts, worse.ticks, worse.jolts)
 }
 
-proof fn half_needs_no_cut(leg: Leg) {
-  claim if leg.jolts <= 100 {
-    points_before_cut(leg) <= time_times_ride(leg.ticks, leg.jolts)
+// What a trip adds to the totals of the earlier ones, which were all on time.
+proof fn last_trip_adds_up(earlier: [Leg], last: Leg) {
+  require earlier.size < 4 and every leg in earlier { leg.ticks <= leg.limit }
+
+  spec legs = earlier + [last]
+  claim total_before_cut(legs) == total_before_cut(earlier) + points_before_cut(last)
+  claim total_if_none_late(legs)
+    == total_before_cut(earlier) + time_times_ride(last.ticks, last.jolts)
+  claim is_at_most_on_time(legs, allowances(legs.size), total_if_none_late(legs))
+
+  // So a half needs no cut if the ride is 50% or more.
+  claim if last.jolts <= 100 {
+    points_before_cut(last) <= time_times_ride(last.ticks, last.jolts)
   }
+
+  none_late_is_a_floor(legs, allowances(legs.size))
+  prove total_before_cut(earlier) == total_if_none_late(earlier)
+}
+
+// One way for a late trip to be on time is to arrive at its limit, with the others as they were.
+proof fn at_limit_is_a_ceiling(earlier: [Leg], late: Leg, allowed: Int, total: Int) {
+  require earlier.size < 4 and every leg in earlier { leg.ticks <= leg.limit }
+  require late.ticks > late.limit and allowed == earlier.sum(leg => leg.ticks) + late.limit
+  require is_at_most_on_time(earlier + [late], allowed, total)
+  claim total <= total_before_cut(earlier) + time_times_ride(late.limit, late.jolts)
+
+  at_limit = Leg { ..late, ticks: late.limit }
+  on_time_is_a_ceiling(earlier + [at_limit], earlier + [late], allowed, total)
+  last_trip_adds_up(earlier, at_limit)
 }
