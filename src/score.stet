@@ -25,18 +25,6 @@ const star_points: [Size; max_stars] = [250, 400, 600, 800]
 
 pub fn stars(earned: Size) -> Stars { star_points.count(needed => earned >= needed) }
 
-// Arriving sooner, or with a smoother ride, never scores less.
-pub proof fn better_never_scores_less(
-  ticks: Ticks,
-  jolts: Size,
-  more_ticks: Ticks,
-  more_jolts: Size,
-) {
-  require ticks <= more_ticks and jolts <= more_jolts
-
-  claim points(ticks, jolts) >= points(more_ticks, more_jolts)
-}
-
 expect points(600, 0) == 1000
 expect points(1200, 0) == 500
 expect points(600, 100) == 500

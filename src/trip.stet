@@ -1,4 +1,6 @@
 // One run to the hospital: the player's commands, and what each tick does.
+part proofs/trip
+
 import ./ambulance { Ambulance, Jolt, Jolts, dead_stop_cost, swerve_cost }
 import ./jam { hospital_row }
 import ./road { Cell, Direction, is_within_a_step, leads_to }
@@ -57,21 +59,6 @@ pub fn Trip.points(self) -> Size {
   claim result == (600_000 / max(@traffic.now, 1)) * (10_000 / (100 + @jolts.total())) / 100
 
   score.points(@traffic.now, @jolts.total())
-}
-
-pub proof fn better_trip_never_scores_less(better: Trip, worse: Trip) {
-  require better.traffic.now <= worse.traffic.now and better.jolts.total() <= worse.jolts.total()
-
-  claim better.points() >= worse.points()
-}
-
-// A trip with any jolt scores less than a smooth one that's no slower, if that scores at all.
-pub proof fn a_jolt_always_costs(smooth: Trip, rough: Trip) {
-  require smooth.traffic.now <= rough.traffic.now
-    and smooth.jolts.total() == 0
-    and rough.jolts.total() > 0
-
-  claim rough.points() < smooth.points() or smooth.points() == 0
 }
 
 // Returns how long it is until the siren can sound again.

@@ -1,7 +1,7 @@
-// The proof that the hospital can always be reached. It's written as a way to get there, which the
-// game never runs: press ↑ once, and wait. Every loop is counted, so the wait comes to an end.
-import ./road { Cell }
-import ./trip { Trip }
+// The proof of rule 7, that the hospital can always be reached. It's written as a way to get there,
+// which the game never runs: press ↑ once, and wait. Every loop is counted, so the wait ends.
+import ../road { Cell }
+import ../trip { Trip }
 
 // This starts from any trip at all, whatever was done with the siren.
 pub fn wait_for_hospital(edit trip: Trip) {

@@ -1,7 +1,7 @@
 // The proof doesn't cover a call that panics, so these run it too.
-import ./jam
-import ./road { Direction }
-import ./sketch { creeping }
+import ../jam
+import ../road { Direction }
+import ../sketch { creeping }
 
 test "an ambulance that's stopped and walled in gets out, after a call with any aim" {
   var trip = Trip.new(creeping(List.filled(20, "ccTccc") + ["ccAccc", "cccccc"], 57))
