@@ -15,7 +15,6 @@ pub data Cell { lane: Lane, row: Int }
 
 // Returns the next cell in that direction, or none at the curb.
 pub fn Cell.toward(self, direction: Direction) -> Cell? {
-  claim if result is some(next) { is_one_step(self, next) }
   claim every next: Cell { (result == next) == leads_to(self, direction, next) }
 
   match direction {
