@@ -13,39 +13,41 @@ pub table Gear | speed: Speed | slower: Gear | faster: Gear {
 
 // Each tick adds the speed to the progress through a cell, which is this long.
 const cell_length = 160
+
+// How much the speed changes in a tick.
 const acceleration = 4
-const gentle_braking = 5
-const hard_braking = 10
+const gentle_deceleration = 5
+const hard_deceleration = 10
 
 // To shed more than this is hard braking, so dropping one gear at a time is gentle.
 const one_gear = 20
 
-pub type Bump = hard_braking | swerve | emergency_stop
+pub type Bump = hard_braking | swerve | dead_stop
 
-// What the passenger feels. The size is in points, which count against the ride.
+// What the passenger feels. The size is how many jolts it counts as, against the ride.
 pub data Jolt { bump: Bump, size: Size }
 
 // What a trip's jolts add up to, for each kind of bump.
-pub data Jolts { swerves: Size = 0, hard_braking: Size = 0, dead_stops: Size = 0 }
+pub data Jolts { from_swerves: Size = 0, from_hard_braking: Size = 0, from_dead_stops: Size = 0 }
 
-pub fn Jolts.total(self) -> Size { @swerves + @hard_braking + @dead_stops }
+pub fn Jolts.total(self) -> Size { @from_swerves + @from_hard_braking + @from_dead_stops }
 
 pub fn Jolts.add(edit self, jolt: Jolt) {
   match jolt.bump {
-    :swerve => @swerves += jolt.size
-    :hard_braking => @hard_braking += jolt.size
-    :emergency_stop => @dead_stops += jolt.size
+    :swerve => @from_swerves += jolt.size
+    :hard_braking => @from_hard_braking += jolt.size
+    :dead_stop => @from_dead_stops += jolt.size
   }
 }
 
 // Nothing jolts the passenger at a crawl.
 table jolt_size(bump: Bump, gear: Gear) -> Size {
-  _               | :stop or :crawl => 0
-  :hard_braking   | _               => 1
-  :swerve         | :cruise         => 1
-  :swerve         | :rush           => 4
-  :emergency_stop | :cruise         => 6
-  :emergency_stop | :rush           => 15
+  _             | :stop or :crawl => 0
+  :hard_braking | _               => 1
+  :swerve       | :cruise         => 1
+  :swerve       | :rush           => 4
+  :dead_stop    | :cruise         => 6
+  :dead_stop    | :rush           => 15
 }
 
 pub type Ambulance {
@@ -79,11 +81,11 @@ pub fn Ambulance.follow_gear(edit self) -> Jolt? {
 
   if @speed - @gear.speed > one_gear {
     jolt = @jolt(:hard_braking)
-    @speed -= hard_braking
+    @speed -= hard_deceleration
     return jolt
   }
 
-  @speed = @gear.speed.clamp(@speed - gentle_braking, @speed + acceleration)
+  @speed = @gear.speed.clamp(@speed - gentle_deceleration, @speed + acceleration)
   none
 }
 
@@ -96,10 +98,10 @@ pub fn Ambulance.roll(edit self) -> Bool {
 }
 
 // The next cell turned out to be taken. The ambulance stops dead, and will set off at a crawl.
-pub fn Ambulance.stop_short(edit self) -> Jolt? {
+pub fn Ambulance.stop_dead(edit self) -> Jolt? {
   claim (result?.size else 0) == dead_stop_cost(old @speed) and @speed == 0
 
-  jolt = @jolt(:emergency_stop)
+  jolt = @jolt(:dead_stop)
 
   // One that's waiting behind a car gains a tick's speed and is stopped again in every tick. It
   // keeps its gear, or the player could never pick one there.
@@ -129,8 +131,8 @@ pub spec fn Ambulance.is_crawling(self) -> Bool { @speed <= 20 and @gear is :sto
 
 // The speed in the next tick, unless a car is in the way.
 pub spec fn Ambulance.next_speed(self) -> Int {
-  if @braking_cost() > 0 { return @speed - hard_braking }
-  min(max(@gear.speed, @speed - gentle_braking), @speed + acceleration)
+  if @braking_cost() > 0 { return @speed - hard_deceleration }
+  min(max(@gear.speed, @speed - gentle_deceleration), @speed + acceleration)
 }
 
 pub spec fn Ambulance.reaches_next_cell(self) -> Bool { @progress + @next_speed() >= cell_length }

@@ -28,19 +28,19 @@ test "dropping two gears at once jolts the passenger" {
   expect settle(edit ambulance) == 2
 }
 
-test "a swerve or an emergency stop costs more at speed, and nothing at a crawl" {
+test "a swerve or a dead stop costs more at speed, and nothing at a crawl" {
   for (gear, swerve, stop) in [(Gear.crawl, 0, 0), (Gear.cruise, 1, 6), (Gear.rush, 4, 15)] {
     var ambulance = at_full(gear)
     expect (ambulance.swerve()?.size else 0) == swerve
-    expect (ambulance.stop_short()?.size else 0) == stop
+    expect (ambulance.stop_dead()?.size else 0) == stop
     expect ambulance.speed == 0 and ambulance.gear == :crawl
   }
 }
 
-test "braking at the last moment doesn't soften an emergency stop" {
+test "braking at the last moment doesn't soften a dead stop" {
   var ambulance = at_full(:rush)
   for _ in 0..3 { ambulance.brake() }
-  expect ambulance.stop_short() == Jolt { bump: :emergency_stop, size: 15 }
+  expect ambulance.stop_dead() == Jolt { bump: :dead_stop, size: 15 }
   expect ambulance.gear == :stop
 }
 

@@ -96,9 +96,9 @@ fn show_siren(trip: Trip) {
 }
 
 table complaint(bump: Bump) -> Str {
-  :hard_braking   => "Oof! Brake a gear at a time."
-  :swerve         => "Whoa! Slow down to steer."
-  :emergency_stop => "OUCH! Brake before a car."
+  :hard_braking => "Oof! Brake a gear at a time."
+  :swerve       => "Whoa! Slow down to steer."
+  :dead_stop    => "OUCH! Brake before a car."
 }
 
 fn show_ride(trip: Trip) {

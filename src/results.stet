@@ -83,9 +83,9 @@ fn show_drive(trip: Trip, ride_sign: Str) {
   (ticks, jolts) = (trip.traffic.now, trip.jolts)
   reading("Time", [Run { text: "{clock(ticks)}, for {score.time_points(ticks)} points" }])
   reading("Ride", [Run { text: "{ride_sign}{score.smoothness(jolts.total())}%" }])
-  reading("Jolts", [Run { text: "{jolts.swerves} from swerves" }])
-  reading("", [Run { text: "{jolts.hard_braking} from hard braking" }])
-  reading("", [Run { text: "{jolts.dead_stops} from dead stops" }])
+  reading("Jolts", [Run { text: "{jolts.from_swerves} from swerves" }])
+  reading("", [Run { text: "{jolts.from_hard_braking} from hard braking" }])
+  reading("", [Run { text: "{jolts.from_dead_stops} from dead stops" }])
 }
 
 fn show_score(points: Size, remark: [Run]) {

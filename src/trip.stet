@@ -81,10 +81,10 @@ pub fn Trip.obey(edit self, command: Command) {
 
   // No key takes any time, and only a change of lane jolts the passenger.
   claim @traffic.now == old @traffic.now
-  claim @jolts.hard_braking == old @jolts.hard_braking
-    and @jolts.dead_stops == old @jolts.dead_stops
-  claim @jolts.swerves
-    == old @jolts.swerves
+  claim @jolts.from_hard_braking == old @jolts.from_hard_braking
+    and @jolts.from_dead_stops == old @jolts.from_dead_stops
+  claim @jolts.from_swerves
+    == old @jolts.from_swerves
       + if @traffic.road.ambulance == old @traffic.road.ambulance {
         0
       } else {
@@ -129,11 +129,11 @@ pub fn Trip.tick(edit self) {
   // Every tick of the trip is counted, and so is every jolt in it, under its own kind.
   claim if not (old self).has_arrived() {
     @traffic.now == old @traffic.now + 1
-      and @jolts.swerves == old @jolts.swerves
-      and @jolts.hard_braking
-        == old @jolts.hard_braking + @jolt_weight * (old @ambulance).braking_cost()
-      and @jolts.dead_stops
-        == old @jolts.dead_stops + @jolt_weight * (old self).next_dead_stop_cost()
+      and @jolts.from_swerves == old @jolts.from_swerves
+      and @jolts.from_hard_braking
+        == old @jolts.from_hard_braking + @jolt_weight * (old @ambulance).braking_cost()
+      and @jolts.from_dead_stops
+        == old @jolts.from_dead_stops + @jolt_weight * (old self).next_dead_stop_cost()
   }
 
   // The ambulance goes straight on, a cell at most, and never into one that held a car.
@@ -158,7 +158,7 @@ pub fn Trip.tick(edit self) {
 
   if @has_arrived() { return }
   @feel(@ambulance.follow_gear())
-  if @ambulance.roll() and not @traffic.move_ambulance(:ahead) { @feel(@ambulance.stop_short()) }
+  if @ambulance.roll() and not @traffic.move_ambulance(:ahead) { @feel(@ambulance.stop_dead()) }
   @traffic.tick()
 }
 

@@ -10,13 +10,13 @@ test "the ambulance sets off at a crawl, and stops gently behind a car" {
   expect trip.jolts.total() == 0 and trip.ambulance.speed == 0
 }
 
-test "rushing at a car ends in an emergency stop, and moves neither into the other" {
+test "rushing at a car ends in a dead stop, and moves neither into the other" {
   var trip = Trip.new(standing(["..c..."] + empty_rows(9) + ["..A..."]))
   trip.obey(:speed_up)
   trip.obey(:speed_up)
   run_for(edit trip, 100)
   expect picture(trip.traffic, 11)[..2] == ["..c...", "..A..."]
-  expect trip.jolts.total() == 15 and trip.last_felt?.jolt.bump == :emergency_stop
+  expect trip.jolts.total() == 15 and trip.last_felt?.jolt.bump == :dead_stop
 }
 
 test "a gear that's picked while waiting behind a car is kept" {
@@ -60,7 +60,7 @@ test "hard braking, swerves and dead stops add up, and all come off the score" {
   trip.obey(:steer(:left))
   expect trip.jolts.total() == 7
   run_for(edit trip, 283)
-  expect trip.jolts == Jolts { swerves: 5, hard_braking: 2, dead_stops: 6 }
+  expect trip.jolts == Jolts { from_swerves: 5, from_hard_braking: 2, from_dead_stops: 6 }
 
   // Half a minute earns 2,000 points, and 100 / 113 is 88%.
   expect trip.points() == 1760
@@ -68,8 +68,8 @@ test "hard braking, swerves and dead stops add up, and all come off the score" {
 
 test "a passenger counts each jolt a number of times, and the driving is the same for all" {
   (weight, jolts) = each(
-    (Weight(1), Jolts { swerves: 2, hard_braking: 3, dead_stops: 15 }),
-    (Weight(5), Jolts { swerves: 10, hard_braking: 15, dead_stops: 75 }),
+    (Weight(1), Jolts { from_swerves: 2, from_hard_braking: 3, from_dead_stops: 15 }),
+    (Weight(5), Jolts { from_swerves: 10, from_hard_braking: 15, from_dead_stops: 75 }),
     (Weight(0), Jolts {}),
   )
 
