@@ -22,6 +22,16 @@ const asphalt: Color = :numbered(234)
 const grass: Color = :numbered(235)
 const amber: Color = :numbered(220)
 
+// The ground in the beam, and the marks on it, where a call would and wouldn't leave a cell open.
+const open_ground: Color = :numbered(22)     // dark green
+const open_mark: Color = :numbered(120)      // light green
+const blocked_ground: Color = :numbered(52)  // dark red
+const blocked_mark: Color = :numbered(203)   // light red
+
+// A call runs up the beam as a flash, which moves this many cells in each tick.
+const flash_cells_per_tick = 3
+const flash_ground: Color = :numbered(136)  // dark yellow
+
 // The beam while the siren recharges. The gray is lighter than a car that's pulled over.
 pub const unlit_beam = Style { color: :numbered(250), background: :numbered(237) }
 
@@ -64,15 +74,15 @@ fn column_between(from: Cell, to: Cell) -> Int {
 
 fn lane_column(lane: Lane) -> Int { verge_width + lane * lane_width + 1 }
 
-// A call runs up the beam as a flash. While the siren recharges, the beam isn't lit.
+// While the siren recharges, the beam isn't lit, except by the call's flash.
 fn Scene.ground_color(self, cell: Cell) -> Color {
   distance = @beam.find_where(outlook => outlook.cell == cell) else return asphalt
-  if @trip.last_call_at is some(at) and @trip.traffic.now - at == distance / 3 {
-    return :numbered(136)
+  if @trip.last_call_at is some(at) and @trip.traffic.now - at == distance / flash_cells_per_tick {
+    return flash_ground
   }
 
   if @trip.recharge_left() > 0 { return unlit_beam.background }
-  if @beam[distance].is_open { :numbered(22) } else { :numbered(52) }
+  if @beam[distance].is_open { open_ground } else { blocked_ground }
 }
 
 // Writes on the road, and keeps the color of the ground underneath.
@@ -126,12 +136,7 @@ fn draw_verge(edit frame: Frame, column: Int, row: Int, line: Int) {
 // These marks repeat what the beam's color says, for when it's unlit or can't be told apart.
 // Until the siren is ready they're gray, since green would promise a call that can't be made.
 fn Scene.draw_outlook(self, edit frame: Frame, outlook: Outlook) {
-  (mark, lit_color) = if outlook.is_open {
-    ("·", Color.numbered(120))
-  } else {
-    ("x", Color.numbered(203))
-  }
-
+  (mark, lit_color) = if outlook.is_open { ("·", open_mark) } else { ("x", blocked_mark) }
   color = if @trip.recharge_left() > 0 { unlit_beam.color } else { lit_color }
   for offset in [0, lane_width - 2] {
     @put(edit frame, lane_column(outlook.cell.lane) + offset, 2 * outlook.cell.row, mark, color)
