@@ -106,6 +106,19 @@ test "drivers signal when they hear the siren, and show hazard lights once they'
   expect game.screen().contains("•") and not game.screen().contains("►")
 }
 
+test "the first call in README.md goes as it says, for a player who takes up to two seconds" {
+  var game = Game.driving(:jam(7))
+  game.wait(each(0..=20))
+  game.press("d ")
+  game.expect_all(["█+█", "►", "wait"])
+  game.wait(10)
+  expect game.screen().contains("•")
+  game.press(right)
+  expect game.app.trip.traffic.road.ambulance.lane == 3
+  game.press("qq")
+  expect game.session.has_quit()
+}
+
 test "the beam's marks are gray while the siren recharges, and green or red once it's ready" {
   var game = Game.driving(:jam(7))
   game.wait(10)
