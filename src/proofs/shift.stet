@@ -28,7 +28,6 @@ pub proof fn better_shift_never_totals_less(
   if better[last].ticks <= better[last].limit {
     // The worse shift totals no more than these trips, and the better one no less.
     both = better[..worse.size]
-    prove both.sum(leg => leg.ticks) <= allowed
     on_time_is_a_ceiling(both, worse, allowed, worse_total)
     on_time_trips_are_kept(better, better_total, worse.size)
   } else {
@@ -151,8 +150,6 @@ proof fn on_time_trips_are_kept(legs: [Leg], total: Int, count: Int) {
 
   none_late_is_a_floor(legs, allowances(legs.size))
   prove total_before_cut(legs[..count]) == total_if_none_late(legs[..count])
-  prove total_before_cut(legs) >= total_before_cut(legs[..count])
-  prove total_if_none_late(legs) >= total_if_none_late(legs[..count])
 }
 
 proof fn points_before_cut_fall(better: Leg, worse: Leg) {
@@ -179,7 +176,6 @@ proof fn last_trip_adds_up(earlier: [Leg], last: Leg) {
   }
 
   none_late_is_a_floor(legs, allowances(legs.size))
-  prove total_before_cut(earlier) == total_if_none_late(earlier)
 }
 
 // One way for a late trip to be on time is to arrive at its limit, with the others as they were.
